@@ -1,0 +1,119 @@
+// The claims of a patent application, and how they refer to one another.
+
+pub module
+
+pub type ClaimNumber = Int where it >= 1
+
+// A claim as it's written. It stands alone if `refers_to` is empty, and builds on another claim if
+// that has one number. Several numbers are alternatives, as in "the lamp of claim 2 or 3".
+pub data Claim { number: ClaimNumber, refers_to: List<Int> = [] }
+
+pub type Fault =
+  | out_of_order  // Its number isn't above the one before it.
+  | refers_to_itself
+  | refers_to_later(Int)
+  | refers_to_missing(Int)
+
+// Names the first claim that's at fault.
+pub data Refusal { number: ClaimNumber, fault: Fault }
+
+pub Refusal is Shown {
+  fn text(self) -> Text {
+    match @fault {
+      :out_of_order => "claim {@number} is listed twice or out of order"
+      :refers_to_itself => "claim {@number} refers to itself"
+      :refers_to_later(other) => "claim {@number} refers to claim {other}, which comes later"
+      :refers_to_missing(other) => "claim {@number} refers to claim {other}, which is missing"
+    }
+  }
+}
+
+// Claims that have been checked. Numbers may have gaps, so a claim is found by its position.
+pub type ClaimSet {
+  pub readonly numbers: List<ClaimNumber>,
+  // For each claim, the positions of the claims that it refers to, each once.
+  pub readonly parents: List<List<Size>>,
+}
+  claim @parents.size == @numbers.size
+  claim every at in 0..@parents.size {
+    every parent in @parents[at] { parent < at }
+  }
+
+spec fn is_in_order(claims: [Claim]) -> Bool {
+  every at in 1..claims.size { claims[at - 1].number < claims[at].number }
+}
+
+spec fn refers_only_back(claims: [Claim]) -> Bool {
+  every at in 0..claims.size {
+    every target in claims[at].refers_to {
+      any earlier in 0..at { claims[earlier].number == target }
+    }
+  }
+}
+
+pub fn ClaimSet.new(claims: [Claim]) -> ClaimSet fails Refusal {
+  claim succeeds == (is_in_order(claims) and refers_only_back(claims))
+  claim if succeeds { result.numbers == claims.map(each => each.number) }
+  claim if succeeds {
+    every at in 0..claims.size { are_parents(result.parents[at], claims[at], result.numbers) }
+  }
+
+  numbers = claims.map(each => each.number)
+  for at in 1..numbers.size {
+    if numbers[at] <= numbers[at - 1] { fail Refusal { number: numbers[at], fault: :out_of_order } }
+  }
+
+  var parents = List<List<Size>>()
+  for at, each in claims { parents.push(find_parents(each, at, numbers)) }
+  ClaimSet { numbers, parents }
+}
+
+// Whether `parents` are the positions of just the claims that `written` refers to, each once.
+pub spec fn are_parents(parents: [Size], written: Claim, numbers: [ClaimNumber]) -> Bool {
+  (every parent in parents {
+    parent < numbers.size and written.refers_to.has(numbers[parent])
+  })
+    and (every target in written.refers_to {
+      any parent in parents { parent < numbers.size and numbers[parent] == target }
+    })
+    and every i in 1..parents.size { parents[i - 1] < parents[i] }
+}
+
+fn find_parents(written: Claim, at: Size, numbers: [ClaimNumber]) -> List<Size> {
+  proved require at < numbers.size, every i in 1..numbers.size { numbers[i - 1] < numbers[i] }
+  claim succeeds == every target in written.refers_to {
+    any earlier in 0..at { numbers[earlier] == target }
+  }
+
+  claim if succeeds {
+    are_parents(result, written, numbers) and every parent in result { parent < at }
+  }
+
+  var parents = List<Size>()
+  for done, target in written.refers_to {
+    invariant parents.size == done
+    invariant every i in 0..done {
+      parents[i] < at and numbers[parents[i]] == written.refers_to[i]
+    }
+
+    number = written.number
+    parent = find_number(numbers, target)
+      else fail Refusal { number, fault: :refers_to_missing(target) }
+    if parent == at { fail Refusal { number, fault: :refers_to_itself } }
+    if parent > at { fail Refusal { number, fault: :refers_to_later(target) } }
+    parents.push(parent)
+  }
+
+  // "Claim 1 or 1" offers only one alternative, and mustn't be charged as two.
+  parents.sort()
+  parents.dedup()
+  parents
+}
+
+// `numbers` must be in rising order.
+fn find_number(numbers: [ClaimNumber], wanted: Int) -> Size? {
+  at = numbers.partition_point(number => number < wanted)
+  if at < numbers.size and numbers[at] == wanted { at } else { none }
+}
+
+pub fn ClaimSet.size(self) -> Size { @numbers.size }
