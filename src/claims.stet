@@ -51,12 +51,17 @@ spec fn refers_only_back(claims: [Claim]) -> Bool {
   }
 }
 
+pub spec fn is_sound(claims: [Claim]) -> Bool { is_in_order(claims) and refers_only_back(claims) }
+
+// Whether this set has just these claims, with just their references.
+pub spec fn ClaimSet.has_claims(self, claims: [Claim]) -> Bool {
+  @numbers == claims.map(each => each.number)
+    and every at in 0..claims.size { are_parents(@parents[at], claims[at], @numbers) }
+}
+
 pub fn ClaimSet.new(claims: [Claim]) -> ClaimSet fails Refusal {
-  claim succeeds == (is_in_order(claims) and refers_only_back(claims))
-  claim if succeeds { result.numbers == claims.map(each => each.number) }
-  claim if succeeds {
-    every at in 0..claims.size { are_parents(result.parents[at], claims[at], result.numbers) }
-  }
+  claim succeeds == is_sound(claims)
+  claim if succeeds { result.has_claims(claims) }
 
   numbers = claims.map(each => each.number)
   for at in 1..numbers.size {
@@ -69,7 +74,7 @@ pub fn ClaimSet.new(claims: [Claim]) -> ClaimSet fails Refusal {
 }
 
 // Whether `parents` are the positions of just the claims that `written` refers to, each once.
-pub spec fn are_parents(parents: [Size], written: Claim, numbers: [ClaimNumber]) -> Bool {
+spec fn are_parents(parents: [Size], written: Claim, numbers: [ClaimNumber]) -> Bool {
   (every parent in parents {
     parent < numbers.size and written.refers_to.has(numbers[parent])
   })

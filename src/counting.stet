@@ -116,10 +116,15 @@ pub fn Counted.tally_of(self, is_kept: [Bool]) -> Tally {
   tally
 }
 
+// Whether `tally` is that of all the claims.
+pub spec fn Counted.has_whole_tally(self, tally: Tally) -> Bool {
+  tally.chargeable.value() == @counts.sum(count => count.value())
+    and tally.independent == @claims.parents.count(parents => parents.size == 0)
+    and tally.with_alternatives == @claims.parents.count(parents => parents.size >= 2)
+}
+
 pub fn Counted.tally(self) -> Tally {
-  claim result.chargeable.value() == @counts.sum(count => count.value())
-  claim result.independent == @claims.parents.count(parents => parents.size == 0)
-  claim result.with_alternatives == @claims.parents.count(parents => parents.size >= 2)
+  claim @has_whole_tally(result)
 
   @tally_of(List.filled(@counts.size, true))
 }

@@ -1,0 +1,137 @@
+// What an office charges for an application. `quote` is the library's way in.
+
+pub module
+
+import ./claims { Claim, ClaimSet, Refusal, is_sound }
+import ./counting { Counted, Method, Tally }
+import ./discounts { Applicants, Discounts, Rate }
+import ./money { Money, Percent, Price, percent_of }
+import ./scales { Scale, charge, nat, scale_cents }
+
+// An office's counting rules and prices.
+pub data Office {
+  method: Method,
+  filing: Price,
+  excess_claims: Scale = [],       // for the chargeable claims
+  excess_independent: Scale = [],  // for the independent claims, on top of that
+  alternatives: Price = 0,         // charged once, if any claim has alternatives
+  size: Scale = [],                // for the pages
+  late: LateFee = LateFee {},
+  discounts: Discounts = Discounts {},
+}
+
+// A flat amount, plus a percentage of all the other fees.
+pub data LateFee { flat: Price = 0, percent: Percent = 0 }
+
+pub data Pages { description: Size = 0, claims: Size = 0, abstract: Size = 0, drawings: Size = 0 }
+
+pub fn Pages.total(self) -> Int { @description + @claims + @abstract + @drawings }
+
+pub data Application {
+  claims: List<Claim>,
+  pages: Pages,
+  applicants: Applicants,
+  is_late: Bool = false,
+}
+
+pub data Bill {
+  filing: Money,
+  excess_claims: Money,
+  excess_independent: Money,
+  alternatives: Money,
+  size: Money,
+  late: Money,
+  discount_rate: Rate,
+  discount: Money,
+  total: Money,
+}
+
+// All the fees but the late one, in cents.
+pub spec fn Bill.on_time(self) -> Int {
+  @filing.value()
+    + @excess_claims.value()
+    + @excess_independent.value()
+    + @alternatives.value()
+    + @size.value()
+}
+
+// Whether each line of `bill` is what the office charges, when the claims come to `tally`.
+pub spec fn Office.is_bill(self, bill: Bill, application: Application, tally: Tally) -> Bool {
+  pages = application.pages
+  fees = bill.on_time() + bill.late.value()
+  bill.filing.value() == @filing.units
+    and bill.excess_claims.value() == scale_cents(@excess_claims, tally.chargeable.value())
+    and bill.excess_independent.value() == scale_cents(@excess_independent, tally.independent)
+    and bill.alternatives.value()
+      == (if tally.with_alternatives > 0 { @alternatives.units } else { 0 })
+    and bill.size.value()
+      == scale_cents(@size, pages.description + pages.claims + pages.abstract + pages.drawings)
+    and bill.late.value()
+      == (if application.is_late {
+        @late.flat.units + percent_of(bill.on_time(), @late.percent)
+      } else {
+        0
+      })
+    and bill.discount_rate == @discounts.rate_for(application.applicants)
+    and bill.discount.value() == percent_of(fees, bill.discount_rate)
+    and bill.total.value() == fees - bill.discount.value()
+}
+
+fn Office.bill(self, application: Application, tally: Tally) -> Bill {
+  claim @is_bill(result, application, tally)
+
+  // A discount is never more than the fees, and there's none at a rate of 0.
+  claim result.discount.value() <= result.on_time() + result.late.value()
+  claim if result.discount_rate == 0 { result.discount.value() == 0 }
+
+  filing = Money.of(@filing)
+  excess_claims = charge(@excess_claims, tally.chargeable)
+  excess_independent = charge(@excess_independent, nat(tally.independent))
+  alternatives = if tally.with_alternatives > 0 { Money.of(@alternatives) } else { Money.zero() }
+  size = charge(@size, nat(application.pages.total()))
+  on_time = filing.plus(excess_claims).plus(excess_independent).plus(alternatives).plus(size)
+
+  late = if application.is_late { @late.charge(on_time) } else { Money.zero() }
+  fees = on_time.plus(late)
+  discount_rate = @discounts.rate_for(application.applicants)
+  discount = fees.percent(discount_rate)
+  total = fees.minus(discount)
+  Bill {
+    filing,
+    excess_claims,
+    excess_independent,
+    alternatives,
+    size,
+    late,
+    discount_rate,
+    discount,
+    total,
+  }
+}
+
+fn LateFee.charge(self, other_fees: Money) -> Money {
+  Money.of(@flat).plus(other_fees.percent(@percent))
+}
+
+// An application's bill, with the counts that it came from.
+pub type Quote {
+  pub readonly office: Office,
+  pub readonly application: Application,
+  pub readonly counted: Counted,
+  pub readonly tally: Tally,
+  pub readonly bill: Bill,
+}
+  claim @counted.claims.has_claims(@application.claims), @counted.method == @office.method
+  claim @counted.has_whole_tally(@tally)
+  claim @office.is_bill(@bill, @application, @tally)
+
+pub fn quote(office: Office, application: Application) -> Quote fails Refusal {
+  claim succeeds == is_sound(application.claims)
+  claim if succeeds {
+    result.office == office and result.application == application
+  }
+
+  counted = Counted(ClaimSet(application.claims), office.method)
+  tally = counted.tally()
+  Quote { office, application, counted, tally, bill: office.bill(application, tally) }
+}
