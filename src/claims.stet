@@ -35,6 +35,7 @@ pub type ClaimSet {
   pub readonly parents: List<List<Size>>,
 }
   claim @parents.size == @numbers.size
+  claim every at in 1..@numbers.size { @numbers[at - 1] < @numbers[at] }
   claim every at in 0..@parents.size {
     every parent in @parents[at] { parent < at }
   }
@@ -122,3 +123,37 @@ fn find_number(numbers: [ClaimNumber], wanted: Int) -> Size? {
 }
 
 pub fn ClaimSet.size(self) -> Size { @numbers.size }
+
+pub fn ClaimSet.position(self, number: Int) -> Size? {
+  claim (result is not none) == @numbers.any(each => each == number)
+  claim if result is some(at) { at < @numbers.size and @numbers[at] == number }
+
+  find_number(@numbers, number)
+}
+
+// Whether `is_kept` marks just the claims that are left when the one at `dropped` goes. A claim
+// goes with any of its parents, even if it has other alternatives.
+pub spec fn ClaimSet.is_left_without(self, is_kept: [Bool], dropped: Int) -> Bool {
+  is_kept.size == @parents.size and every at in 0..is_kept.size {
+    is_kept[at] == (at != dropped and every parent in @parents[at] { is_kept[parent] })
+  }
+}
+
+// Returns, by position, which claims are left when one is dropped with all its dependents.
+pub fn ClaimSet.left_without(self, dropped: Size) -> List<Bool> {
+  require dropped < @size()
+  claim @is_left_without(result, dropped)
+
+  var is_kept = List.filled(dropped, true)
+  is_kept.push(false)
+  for at in dropped + 1..@size() {
+    invariant is_kept.size == at
+    invariant every done in 0..at {
+      is_kept[done] == (done != dropped and every parent in @parents[done] { is_kept[parent] })
+    }
+
+    is_kept.push(@parents[at].all(parent => is_kept[parent]))
+  }
+
+  is_kept
+}

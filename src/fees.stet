@@ -77,7 +77,8 @@ pub spec fn Office.is_bill(self, bill: Bill, application: Application, tally: Ta
     and bill.total.value() == fees - bill.discount.value()
 }
 
-fn Office.bill(self, application: Application, tally: Tally) -> Bill {
+// `tally` stands for the application's claims, which aren't read.
+internal fn Office.bill(self, application: Application, tally: Tally) -> Bill {
   claim @is_bill(result, application, tally)
 
   // A discount is never more than the fees, and there's none at a rate of 0.
