@@ -1,0 +1,195 @@
+// Compares the library with a slow, plain model, which calls none of its code.
+import ./claims { Claim, ClaimSet, Refusal }
+import ./counting { Method }
+import ./discounts { Applicants, Discounts }
+import ./fees { Application, LateFee, Office, Pages, quote }
+import ./money { Money, Percent, Price }
+import ./savings { saving }
+import ./scales { Scale, Tier }
+
+// The model walks every path and prices each item by itself, so its inputs are kept small.
+type Few = Int where 0 <= it <= 12
+data ClaimPlan { skips_a_number: Bool, picks: List<Few> }
+type ClaimPlans = List<ClaimPlan> where it.size <= 9
+data TierPlan { gap: Few, cents: u16, extra_per: Few }
+
+data OfficePlan {
+  method: Method,
+  filing: u16,
+  excess_claims: List<TierPlan>,
+  excess_independent: List<TierPlan>,
+  alternatives: u16,
+  size: List<TierPlan>,
+  late_flat: u16,
+  late_percent: u16,
+  discounts: Discounts,
+}
+
+fn make_claims(plans: [ClaimPlan]) -> List<Claim> {
+  var claims = List<Claim>(), number = 0
+  for plan in plans {
+    number += if plan.skips_a_number { 2 } else { 1 }
+    var refers_to = List<Int>()
+    if not claims.is_empty() {
+      for pick in plan.picks { refers_to.push(claims[pick % claims.size].number) }
+    }
+
+    claims.push(Claim { number, refers_to })
+  }
+
+  claims
+}
+
+fn make_scale(plans: [TierPlan]) -> Scale {
+  var tiers = List<Tier>(), above = -1
+  for plan in plans {
+    above += plan.gap + 1
+    tiers.push(Tier { above, price: Price.units(plan.cents), per: plan.extra_per + 1 })
+  }
+
+  tiers
+}
+
+fn make_office(plan: OfficePlan) -> Office {
+  Office {
+    method: plan.method,
+    filing: Price.units(plan.filing),
+    excess_claims: make_scale(plan.excess_claims),
+    excess_independent: make_scale(plan.excess_independent),
+    alternatives: Price.units(plan.alternatives),
+    size: make_scale(plan.size),
+    late: LateFee { flat: Price.units(plan.late_flat), percent: Percent.units(plan.late_percent) },
+    discounts: plan.discounts,
+  }
+}
+
+fn named_by(claims: [Claim], written: Claim) -> List<Claim> {
+  claims.filter(other => written.refers_to.has(other.number))
+}
+
+fn model_count(claims: [Claim], written: Claim, method: Method) -> Int {
+  named = named_by(claims, written)
+  if named.is_empty() or method == :each_once { return 1 }
+  if method == :direct_references and named.size > 1 { return named.size }
+  named.sum(other => model_count(claims, other, method))
+}
+
+fn depends_on(claims: [Claim], written: Claim, number: Int) -> Bool {
+  written.number == number
+    or named_by(claims, written).any(other => depends_on(claims, other, number))
+}
+
+// The item that begins a block pays for it.
+fn model_scale(scale: [Tier], count: Int) -> Int {
+  var cents = 0
+  for item in 1..=count {
+    tier = scale.last_where(each => item > each.above) else continue
+    if (item - tier.above - 1) % tier.per == 0 { cents += tier.price.units }
+  }
+
+  cents
+}
+
+fn model_share(cents: Int, percent: Percent) -> Int {
+  cents.mul_div(percent.units, 10_000, :half_up) else panic("the inputs are small")
+}
+
+fn model_total(office: Office, application: Application) -> Int {
+  claims = application.claims
+  pages = application.pages
+  var cents = office.filing.units
+  cents += model_scale(
+    office.excess_claims,
+    claims.sum(each => model_count(claims, each, office.method)),
+  )
+  cents += model_scale(office.excess_independent, claims.count(each => each.refers_to.is_empty()))
+  if claims.any(each => named_by(claims, each).size > 1) { cents += office.alternatives.units }
+  cents += model_scale(
+    office.size,
+    pages.description + pages.claims + pages.abstract + pages.drawings,
+  )
+  if application.is_late {
+    cents += office.late.flat.units + model_share(cents, office.late.percent)
+  }
+
+  var discount = 0
+  if application.applicants.all(status => status != :large) {
+    discount = model_share(cents, office.discounts.small)
+  }
+
+  if application.applicants.all(status => status == :micro) {
+    discount = max(discount, model_share(cents, office.discounts.micro))
+  }
+
+  cents - discount
+}
+
+fn cents_in(amount: Money) -> Int {
+  amount.cents.to_integer().to_int() else panic("the inputs are small")
+}
+
+test "the total and every saving match the model" (
+  office_plan: OfficePlan,
+  claim_plans: ClaimPlans,
+  pages: [Few; 4],
+  applicants: Applicants,
+  is_late: Bool,
+) {
+  office = make_office(office_plan)
+  claims = make_claims(claim_plans)
+  application = Application {
+    claims,
+    pages: Pages {
+      description: pages[0],
+      claims: pages[1],
+      abstract: pages[2],
+      drawings: pages[3],
+    },
+    applicants,
+    is_late,
+  }
+
+  quoted = quote(office, application)
+  total = model_total(office, application)
+  expect cents_in(quoted.bill.total) == total
+
+  for chosen in claims {
+    found = saving(quoted, chosen.number) else panic("it's one of the claims")
+    gone = claims.filter(each => depends_on(claims, each, chosen.number))
+    rest = Application { ..application, claims: claims.filter(each => not gone.has(each)) }
+    expect found.dropped == gone.map(each => each.number)
+    expect cents_in(found.amount) == total - model_total(office, rest)
+
+    // Filing what's left really does get the bill that was promised.
+    expect quote(office, rest).bill == found.bill
+  }
+}
+
+test "a refusal names the claim at fault, and says why" (
+  plans: ClaimPlans,
+  pick: Few,
+  target: Few,
+) {
+  var claims = make_claims(plans)
+  if claims.is_empty() { return }
+  at = pick % claims.size
+  number = claims[at].number
+  claims[at].refers_to.push(target)
+
+  expected: Refusal? = if not claims.any(each => each.number == target) {
+    Refusal { number, fault: :refers_to_missing(target) }
+  } else if target == number {
+    Refusal { number, fault: :refers_to_itself }
+  } else if target > number {
+    Refusal { number, fault: :refers_to_later(target) }
+  } else {
+    none
+  }
+
+  expect refusal_of(claims) == expected
+}
+
+fn refusal_of(claims: [Claim]) -> Refusal? {
+  _ = ClaimSet(claims) catch refusal { return refusal }
+  none
+}
