@@ -2,6 +2,7 @@
 
 pub module
 
+import json { Json }
 import ./claims { Claim, ClaimSet, Refusal, is_sound }
 import ./counting { Counted, Method, Tally }
 import ./discounts { Applicants, Discounts, Rate }
@@ -9,7 +10,7 @@ import ./money { Money, Percent, Price, percent_of }
 import ./scales { Scale, charge, nat, scale_cents }
 
 // An office's counting rules and prices.
-pub data Office {
+pub data Office is Json {
   method: Method,
   filing: Price,
   excess_claims: Scale = [],       // for the chargeable claims
@@ -27,7 +28,7 @@ pub data Pages { description: Size = 0, claims: Size = 0, abstract: Size = 0, dr
 
 pub fn Pages.total(self) -> Int { @description + @claims + @abstract + @drawings }
 
-pub data Application {
+pub data Application is Json {
   claims: List<Claim>,
   pages: Pages,
   applicants: Applicants,
