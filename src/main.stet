@@ -1,4 +1,4 @@
-// claim-fees OFFICE APPLICATION
+// claim-fees [--savings] OFFICE APPLICATION
 //
 // Reads an office's rules and an application, both in JSON, and prints the bill.
 import cli
@@ -12,6 +12,7 @@ import ./report
 data Options {
   office: cli.File,       // the office's counting method and prices, in JSON
   application: cli.File,  // the claims, pages and applicants, in JSON
+  savings: Bool,          // also show what dropping each claim and its dependents would save
 }
 
 Options is cli.Cli { office as "OFFICE", application as "APPLICATION" }
@@ -30,7 +31,9 @@ fn run(options: Options) {
   application = read_json<Application>(options.application)
   quote = fees.quote(office, application) catch refusal { fail Failure.refused("{refusal}") }
 
-  io.with_stdout(print => print(report.bill_report(quote))) catch e {
+  var output = report.bill_report(quote)
+  if options.savings { output += "\n" + report.savings_report(quote) }
+  io.with_stdout(print => print(output)) catch e {
     fail Failure.write_failed("the output is incomplete: {e}")
   }
 }

@@ -43,6 +43,25 @@ test "the bill is printed" with scenarios {
   })
 }
 
+const lamp_savings = """
+  Claim  Counts as   Saves  By dropping
+      1          1  748.00  1-4
+      2          1  528.00  2-4
+      3          2  528.00  3-4
+      4          2   88.00  4
+      5          1  308.00  5-6
+      6          1   44.00  6
+      7          1  264.00  7
+
+  """
+
+test "--savings adds a row for each claim" with scenarios {
+  with_examples(() => {
+    expect run_command("--savings office lamp")
+      == CommandResult { stdout: "{lamp_bill}\n{lamp_savings}" }
+  })
+}
+
 test "refused claims exit with 1, and get no bill" with scenarios {
   with_examples(() => {
     expect run_changed("[5]", "[6]") == failure(1, "claim 6 refers to itself")

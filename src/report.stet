@@ -1,6 +1,8 @@
 // The tables that the command prints.
 import unicode
+import ./claims { ClaimNumber }
 import ./fees { Quote }
+import ./savings { saving }
 
 pub fn bill_report(quote: Quote) -> Text {
   bill = quote.bill
@@ -26,3 +28,29 @@ pub fn bill_report(quote: Quote) -> Text {
   blank_line: List<List<Text>> = [[]]
   unicode.format_table(counts + blank_line + amounts, [:left, :right])
 }
+
+pub fn savings_report(quote: Quote) -> Text {
+  var rows: List<List<Text>> = [["Claim", "Counts as", "Saves", "By dropping"]]
+  for at, number in quote.counted.claims.numbers {
+    found = saving(quote, number) else panic("it's one of the quote's own claims")
+    count = quote.counted.counts[at].decimal().with_commas()
+    rows.push(["{number}", count, "{found.amount}", number_ranges(found.dropped)])
+  }
+
+  unicode.format_table(rows, [:right, :right, :right, :left])
+}
+
+// Writes rising numbers with each unbroken run as a range, as in "1-3, 7".
+fn number_ranges(numbers: [ClaimNumber]) -> Text {
+  var ranges = List<Text>(), start = 0
+  for at, number in numbers {
+    if at + 1 < numbers.size and numbers[at + 1] - 1 == number { continue }
+    ranges.push(if start == at { "{number}" } else { "{numbers[start]}-{number}" })
+    start = at + 1
+  }
+
+  ranges.join(", ")
+}
+
+expect number_ranges([4]) == "4"
+expect number_ranges([1, 2, 3, 7, 9, 10]) == "1-3, 7, 9-10"
