@@ -1,6 +1,9 @@
 // claim-fees [--savings] OFFICE APPLICATION
 //
 // Reads an office's rules and an application, both in JSON, and prints the bill.
+
+must only panic explicitly
+
 import cli
 import io
 import json { Json }

@@ -12,11 +12,9 @@ pub type BlockSize = Int where it >= 1
 pub data Tier { above: Size, price: Price, per: BlockSize = 1 }
 
 // The items below the first tier are free, so with no tiers they all are.
-pub type Scale = List<Tier> where is_rising(it), "each tier must begin above the one before it"
-
-fn is_rising(tiers: [Tier]) -> Bool {
-  every at in 1..tiers.size { tiers[at - 1].above < tiers[at].above }
-}
+pub type Scale = List<Tier>
+  where every at in 1..it.size { it[at - 1].above < it[at].above },
+    "each tier must begin above the one before it"
 
 // What one tier of a scale charges for `count` items, in cents.
 pub spec fn tier_cents(scale: [Tier], at: Int, count: Int) -> Int {
@@ -56,7 +54,7 @@ fn smaller(a: Nat, b: Nat) -> Nat {
   if a.compare(b) <= 0 { a } else { b }
 }
 
-pub fn nat(n: Int) -> Nat {
+internal fn nat(n: Int) -> Nat {
   require n >= 0
 
   Nat.from_u64(u64(n))
