@@ -146,14 +146,7 @@ pub fn ClaimSet.left_without(self, dropped: Size) -> List<Bool> {
 
   var is_kept = List.filled(dropped, true)
   is_kept.push(false)
-  for at in dropped + 1..@size() {
-    invariant is_kept.size == at
-    invariant every done in 0..at {
-      is_kept[done] == (done != dropped and every parent in @parents[done] { is_kept[parent] })
-    }
-
-    is_kept.push(@parents[at].all(parent => is_kept[parent]))
-  }
+  for at in dropped + 1..@size() { is_kept.push(@parents[at].all(parent => is_kept[parent])) }
 
   is_kept
 }

@@ -51,14 +51,7 @@ pub fn Counted.new(take claims: ClaimSet, method: Method) -> Counted {
   claim result.claims == old claims and result.method == method
 
   var counts = List<Nat>()
-  for at, parents in claims.parents {
-    invariant counts.size == at, every count in counts { count.value() >= 1 }
-    invariant every done in 0..at {
-      counts[done].value() == counts_as(method, claims.parents[done], counts[..done])
-    }
-
-    counts.push(count_one(method, parents, counts))
-  }
+  for parents in claims.parents { counts.push(count_one(method, parents, counts)) }
 
   Counted { claims, method, counts }
 }

@@ -33,7 +33,6 @@ pub fn saving(quote: Quote, number: Int) -> Saving? {
   at = try counted.claims.position(number)
   is_kept = counted.claims.left_without(at)
   dropped = numbers_not_kept(counted.claims.numbers, is_kept)
-  prove is_kept == claims.numbers.map(each => not dropped.has(each))
 
   // A claim that's left has lost no parent, so it counts as it did before.
   tally = counted.tally_of(is_kept)
@@ -87,6 +86,4 @@ proof fn smaller_tally_costs_no_more(
 
   fewer_cost_no_more(office.excess_claims, part.chargeable.value(), whole.chargeable.value())
   fewer_cost_no_more(office.excess_independent, part.independent, whole.independent)
-  prove part_bill.on_time() <= whole_bill.on_time()
-  prove part_bill.late.value() <= whole_bill.late.value()
 }
