@@ -16,3 +16,17 @@
 5. The bill adds up to the cent, and a discount is never more than the fees.
 6. If I drop a claim and its dependents, my bill falls by just the saving that I was shown, and no
    claim that's left refers to one that's gone.
+
+## Other rules
+- Claim numbers start at 1 or above, and may have gaps, as after a cancellation. A number in a gap
+  is a missing claim. A number that's repeated or out of order is refused.
+- Only one fault is reported. A number that's out of order comes before any bad reference.
+- A reference that's repeated counts once, so "claim 1 or 1" has no alternatives.
+- A claim with alternatives may refer to another such claim, though some offices object to that.
+- An application may have no claims, but needs an applicant.
+- A micro applicant qualifies as small too. Discounts don't stack.
+- The discount comes off all the fees, including the late one.
+- Amounts have two decimal places and no currency. The late percentage and the discount are each
+  rounded once, to the nearest cent, with half a cent going up.
+- A saving leaves the page count as it is. Each is for one claim's drop alone, so they can't be added.
+- A field that the command doesn't know is an error.
