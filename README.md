@@ -17,7 +17,8 @@ This prints the counts and the bill, and `--savings` adds a row for each claim:
         3          2  528.00  3-4
         ...
 
-It exits with 1 if a claim is refused, 2 if an argument or a file is wrong, and 3 if output was lost.
+It exits with 1 if a claim is refused, 2 if an argument or a file is wrong, and 3 if the bill
+couldn't be written in full. If a pipe's reader goes away, it exits with 141, as other commands do.
 The savings take time that grows with the square of the claims: about 5 seconds for 20,000.
 
 **An application** ([example](examples/lamp.json)) has these fields, and `is_late` is optional.

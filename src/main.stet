@@ -30,6 +30,13 @@ fn read_json<T: Json + Owned>(file: cli.File) -> T {
 }
 
 fn run(options: Options) {
+  // Nothing is printed without a quote, and neither a refusal nor lost output goes unreported.
+  claim before io.with_stdout(_) { fees.quote returned _ }
+  claim never uses Stdout except [io.with_stdout]
+  claim succeeds == io.with_stdout returned _
+  claim (fails Failure.refused(_)) == fees.quote failed
+  claim (fails Failure.write_failed(_)) == io.with_stdout failed
+
   office = read_json<Office>(options.office)
   application = read_json<Application>(options.application)
   quote = fees.quote(office, application) catch refusal { fail Failure.refused("{refusal}") }
@@ -46,6 +53,13 @@ fn report_error(exit_code: u8, message: Str) -> u8 {
 }
 
 fn main() -> u8 {
+  // Once the arguments are read, the exit code says how the run ended.
+  claim after cli.read<Options>(_, _, _, _, _) returned _ { run called }
+  claim if run returned _ { result == 0 }
+  claim if run failed Failure.refused(_) { result == 1 }
+  claim if run failed Failure.bad_input(_) { result == 2 }
+  claim if run failed Failure.write_failed(_) { result == 3 }
+
   options = cli.read<Options>("claim-fees") catch e { return cli.report(e) }
   run(options) catch failure {
     return match failure {

@@ -30,3 +30,10 @@ expect_line err 'claim-fees: claim 6 refers to itself'
 
 expect_exit 2 "$examples/office.json" missing.json
 expect_line err 'claim-fees: "missing.json": no such file or folder'
+
+# A bill that can't be written mustn't look like one that was. Here standard output is closed.
+code=0
+"$PROGRAM" "$examples/office.json" "$examples/lamp.json" >&- 2> err || code=$?
+[ "$code" = 3 ] || { echo "lost output: expected exit code 3, but got $code: $(cat err)"; exit 1; }
+grep -q '^claim-fees: the output is incomplete: ' err ||
+  { echo "lost output: expected a message, but got: $(cat err)"; exit 1; }
