@@ -20,7 +20,9 @@
 ## Other rules
 - Claim numbers start at 1 or above, and may have gaps, as after a cancellation. A number in a gap
   is a missing claim. A number that's repeated or out of order is refused.
-- Only one fault is reported. A number that's out of order comes before any bad reference.
+- Only one fault is reported: the first number that's out of order, or if there's none, the first bad
+  reference as it's written, in the first claim that has one. A reference to a higher number is to a
+  later claim only if that claim is there, and otherwise to a missing one.
 - A reference that's repeated counts once, so "claim 1 or 1" has no alternatives.
 - A claim with alternatives may refer to another such claim, though some offices object to that.
 - An application may have no claims, but needs an applicant.

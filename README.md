@@ -83,6 +83,8 @@ fn main() {
 
 - An application gets a quote exactly when its claims' numbers rise, and each claim refers only to
   earlier claims that are there.
+- A refusal names the first number that's out of order, or if there's none, the first bad reference,
+  with its claim and the true reason.
 - Each claim's count is exactly what the office's method gives, and at least 1.
 - Each fee follows the office's prices, and tiers charge nothing within their allowance. There's a
   late fee only if the application is late.
@@ -96,7 +98,6 @@ fn main() {
 
 - That quoting afresh for the claims that are left gives that same bill. A plain model checks this,
   and the totals and savings, on generated applications.
-- Which claim and reason a refusal names.
 - Reading the JSON, printing the amounts and tables, and the exit codes.
 
 The ranges of prices, percentages and pages, the order of tiers, and that there's an applicant are

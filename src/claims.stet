@@ -14,7 +14,7 @@ pub type Fault =
   | refers_to_later(Int)
   | refers_to_missing(Int)
 
-// Names the first claim that's at fault.
+// Names one claim that's at fault. `is_first_fault` says which, if there are several.
 pub data Refusal { number: ClaimNumber, fault: Fault }
 
 pub Refusal is Shown {
@@ -54,6 +54,46 @@ spec fn refers_only_back(claims: [Claim]) -> Bool {
 
 pub spec fn is_sound(claims: [Claim]) -> Bool { is_in_order(claims) and refers_only_back(claims) }
 
+// Whether `refusal` is for the first number that's out of order, or if they're all in order, for
+// the first bad reference of the first claim that has one.
+pub spec fn is_first_fault(refusal: Refusal, claims: [Claim]) -> Bool {
+  numbers = claims.map(each => each.number)
+  any at in 0..claims.size {
+    refusal.number == claims[at].number
+      and if is_in_order(claims) {
+        refers_only_back(claims[..at])
+          and is_first_bad_reference(refusal.fault, claims[at], numbers)
+      } else {
+        refusal.fault is :out_of_order
+          and is_in_order(claims[..at])
+          and at > 0
+          and claims[at].number <= claims[at - 1].number
+      }
+  }
+}
+
+spec fn is_first_bad_reference(fault: Fault, written: Claim, numbers: [ClaimNumber]) -> Bool {
+  any i in 0..written.refers_to.size {
+    (every target in written.refers_to[..i] {
+      target < written.number and is_among(target, numbers)
+    }) and is_fault_of(fault, written.refers_to[i], written.number, numbers)
+  }
+}
+
+// Whether `fault` is true of a reference to `target` from the claim with this number.
+spec fn is_fault_of(fault: Fault, target: Int, number: Int, numbers: [ClaimNumber]) -> Bool {
+  match fault {
+    :out_of_order => false
+    :refers_to_itself => target == number
+    :refers_to_later(other) => other == target and target > number and is_among(target, numbers)
+    :refers_to_missing(other) => other == target and not is_among(target, numbers)
+  }
+}
+
+spec fn is_among(target: Int, numbers: [ClaimNumber]) -> Bool {
+  any number in numbers { number == target }
+}
+
 // Whether this set has just these claims, with just their references.
 pub spec fn ClaimSet.has_claims(self, claims: [Claim]) -> Bool {
   @numbers == claims.map(each => each.number)
@@ -63,6 +103,7 @@ pub spec fn ClaimSet.has_claims(self, claims: [Claim]) -> Bool {
 pub fn ClaimSet.new(claims: [Claim]) -> ClaimSet fails Refusal {
   claim succeeds == is_sound(claims)
   claim if succeeds { result.has_claims(claims) }
+  claim if fails refusal { is_first_fault(refusal, claims) }
 
   numbers = claims.map(each => each.number)
   for at in 1..numbers.size {
@@ -87,12 +128,17 @@ spec fn are_parents(parents: [Size], written: Claim, numbers: [ClaimNumber]) -> 
 
 fn find_parents(written: Claim, at: Size, numbers: [ClaimNumber]) -> List<Size> {
   proved require at < numbers.size, every i in 1..numbers.size { numbers[i - 1] < numbers[i] }
+  proved require numbers[at] == written.number
   claim succeeds == every target in written.refers_to {
     any earlier in 0..at { numbers[earlier] == target }
   }
 
   claim if succeeds {
     are_parents(result, written, numbers) and every parent in result { parent < at }
+  }
+
+  claim if fails refusal {
+    refusal.number == written.number and is_first_bad_reference(refusal.fault, written, numbers)
   }
 
   var parents = List<Size>()

@@ -3,7 +3,7 @@
 pub module
 
 import json { Json }
-import ./claims { Claim, ClaimSet, Refusal, is_sound }
+import ./claims { Claim, ClaimSet, Refusal, is_first_fault, is_sound }
 import ./counting { Counted, Method, Tally }
 import ./discounts { Applicants, Discounts, Rate }
 import ./money { Money, Percent, Price, percent_of }
@@ -129,6 +129,7 @@ pub type Quote {
 
 pub fn quote(office: Office, application: Application) -> Quote fails Refusal {
   claim succeeds == is_sound(application.claims)
+  claim if fails refusal { is_first_fault(refusal, application.claims) }
   claim if succeeds {
     result.office == office and result.application == application
   }
