@@ -2,7 +2,7 @@
 
 pub module
 
-import ./claims { ClaimNumber }
+import ./claims { Claim, ClaimNumber }
 import ./counting { Counted, Tally }
 import ./fees { Application, Bill, Office, Quote }
 import ./money { Money }
@@ -15,10 +15,27 @@ pub data Saving {
   amount: Money,               // how much lower that bill is
 }
 
+// Whether `dropped` lists just the claim with this number and its dependents, each once and in
+// order. Unlike `is_left_without`, it's about the claims as they're written.
+pub spec fn is_with_dependents(dropped: [ClaimNumber], number: Int, claims: [Claim]) -> Bool {
+  (every at in 1..dropped.size { dropped[at - 1] < dropped[at] })
+    and (every gone in dropped {
+      any each in claims { each.number == gone }
+    })
+    and every each in claims {
+      dropped.has(each.number)
+        == (each.number == number or any gone in dropped { each.refers_to.has(gone) })
+    }
+}
+
 // Returns none if the application has no claim with this number.
 pub fn saving(quote: Quote, number: Int) -> Saving? {
   spec claims = quote.counted.claims
   claim (result is not none) == claims.numbers.any(each => each == number)
+  claim if result is some(found) {
+    is_with_dependents(found.dropped, number, quote.application.claims)
+  }
+
   claim if result is some(found) {
     is_kept = claims.numbers.map(each => not found.dropped.has(each))
     (any at in 0..claims.size() {
@@ -48,6 +65,8 @@ fn numbers_not_kept(numbers: [ClaimNumber], is_kept: [Bool]) -> List<ClaimNumber
   proved require is_kept.size == numbers.size
   proved require every at in 1..numbers.size { numbers[at - 1] < numbers[at] }
   claim every at in 0..numbers.size { result.has(numbers[at]) == not is_kept[at] }
+  claim every at in 1..result.size { result[at - 1] < result[at] }
+  claim every number in result { numbers.has(number) }
 
   var dropped = List<ClaimNumber>()
   for at, number in numbers {
