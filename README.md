@@ -90,14 +90,15 @@ fn main() {
   late fee only if the application is late.
 - The applicants get no discount unless all of them qualify, and they get the best one that all do.
 - The total is the fees less the discount, which is never more than the fees.
-- Dropping a claim takes just its dependents with it, and never raises the bill. The saving is the
-  total less the bill for the claims that are left, at the counts that they had.
+- A saving lists just the claim and its dependents, each once and in order. Dropping them never
+  raises the bill.
+- If you drop them and ask for a new quote, with the same pages, applicants and lateness, it isn't
+  refused. Each line of its bill is what the saving promised, and the total has fallen by just the
+  amount that was shown (src/refiling.stet).
 - Whatever the command is given, no index in this project's code goes out of range.
 
 ## What's only tested
 
-- That quoting afresh for the claims that are left gives that same bill. A plain model checks this,
-  and the totals and savings, on generated applications.
 - Reading the JSON, printing the amounts and tables, and the exit codes.
 
 The ranges of prices, percentages and pages, the order of tiers, and that there's an applicant are

@@ -116,7 +116,7 @@ pub fn ClaimSet.new(claims: [Claim]) -> ClaimSet fails Refusal {
 }
 
 // Whether `parents` are the positions of just the claims that `written` refers to, each once.
-spec fn are_parents(parents: [Size], written: Claim, numbers: [ClaimNumber]) -> Bool {
+internal spec fn are_parents(parents: [Size], written: Claim, numbers: [ClaimNumber]) -> Bool {
   (every parent in parents {
     parent < numbers.size and written.refers_to.has(numbers[parent])
   })
