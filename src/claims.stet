@@ -168,7 +168,11 @@ fn find_number(numbers: [ClaimNumber], wanted: Int) -> Size? {
   if at < numbers.size and numbers[at] == wanted { at } else { none }
 }
 
-pub fn ClaimSet.size(self) -> Size { @numbers.size }
+pub fn ClaimSet.size(self) -> Size {
+  claim result == @numbers.size
+
+  @numbers.size
+}
 
 pub fn ClaimSet.position(self, number: Int) -> Size? {
   claim (result is not none) == @numbers.any(each => each == number)

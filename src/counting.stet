@@ -119,5 +119,21 @@ pub spec fn Counted.has_whole_tally(self, tally: Tally) -> Bool {
 pub fn Counted.tally(self) -> Tally {
   claim @has_whole_tally(result)
 
+  // Only alternatives can make a claim count as more than 1.
+  claim if @method is :each_once or result.with_alternatives == 0 {
+    result.chargeable.value() == @counts.size
+  }
+
+  proof single_claims_count_once(self, @counts.size)
   @tally_of(List.filled(@counts.size, true))
+}
+
+proof fn single_claims_count_once(counted: Counted, size: Int) {
+  require 0 <= size <= counted.counts.size
+  claim if counted.method is :each_once
+      or every parents in counted.claims.parents { parents.size <= 1 } {
+    every at in 0..size { counted.counts[at].value() == 1 }
+  }
+
+  if size > 0 { single_claims_count_once(counted, size - 1) }
 }

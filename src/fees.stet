@@ -134,6 +134,16 @@ pub fn quote(office: Office, application: Application) -> Quote fails Refusal {
     result.office == office and result.application == application
   }
 
+  // Nobody pays a late fee on time, or gets a discount alongside a large applicant.
+  claim if succeeds and not application.is_late { result.bill.late.value() == 0 }
+  claim if succeeds and application.applicants.has(:large) { result.bill.discount.value() == 0 }
+
+  // No claim goes uncounted, and only alternatives can make one count as more than 1.
+  claim if succeeds { result.tally.chargeable.value() >= application.claims.size }
+  claim if succeeds and (office.method is :each_once or result.tally.with_alternatives == 0) {
+    result.tally.chargeable.value() == application.claims.size
+  }
+
   counted = Counted(ClaimSet(application.claims), office.method)
   tally = counted.tally()
   Quote { office, application, counted, tally, bill: office.bill(application, tally) }

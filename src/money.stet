@@ -30,9 +30,17 @@ pub fn Money.of(price: Price) -> Money {
   Money { cents: Nat.from_u64(u64(price.units)) }
 }
 
-pub fn Money.is_zero(self) -> Bool { @cents.is_zero() }
+pub fn Money.is_zero(self) -> Bool {
+  claim result == (@value() == 0)
 
-pub fn Money.plus(self, other: Money) -> Money { Money { cents: @cents.add(other.cents) } }
+  @cents.is_zero()
+}
+
+pub fn Money.plus(self, other: Money) -> Money {
+  claim result.value() == @value() + other.value()
+
+  Money { cents: @cents.add(other.cents) }
+}
 
 pub fn Money.minus(self, other: Money) -> Money {
   proved require other.value() <= @value()
@@ -50,6 +58,9 @@ pub spec fn percent_of(cents: Int, percent: Percent) -> Int {
 
 pub fn Money.percent(self, percent: Percent) -> Money {
   claim result.value() == percent_of(@value(), percent)
+
+  // Rounding never costs either side more than half a cent.
+  claim -5000 < result.value() * 10_000 - @value() * percent.units <= 5000
 
   scaled = @cents.mul(Nat.from_u64(u64(percent.units))).add(Nat.from_u64(5000))
   division = scaled.div_rem(Nat.from_u64(10_000)) else panic("the divisor isn't zero")

@@ -65,3 +65,40 @@ pub proof fn fewer_cost_no_more(scale: [Tier], fewer: Int, more: Int) {
   require fewer <= more
   claim scale_cents(scale, fewer) <= scale_cents(scale, more)
 }
+
+// One more item costs its own tier's price if it begins a block, and otherwise nothing. So no item
+// is charged by two tiers, and reaching a tier doesn't change the price of the items before it.
+pub proof fn next_item_costs_its_tier(scale: Scale, at: Size, count: Int) {
+  require at < scale.size, scale[at].above <= count
+  require at + 1 == scale.size or count < scale[at + 1].above
+
+  spec added = scale_cents(scale, count + 1) - scale_cents(scale, count)
+  claim added
+    == if (count - scale[at].above) % scale[at].per == 0 { scale[at].price.units } else { 0 }
+
+  prove every j in 0..scale.size {
+    every i in 0..j { scale[i].above < scale[j].above }
+  }
+
+  prove every other in 0..scale.size {
+    other == at or tier_cents(scale, other, count + 1) == tier_cents(scale, other, count)
+  }
+
+  sum_differs_at(
+    range_list(0, scale.size),
+    at,
+    other => tier_cents(scale, other, count + 1),
+    other => tier_cents(scale, other, count),
+  )
+  prove added == tier_cents(scale, at, count + 1) - tier_cents(scale, at, count)
+  next_item_may_begin_a_block(count - scale[at].above, scale[at].per, scale[at].price.units)
+}
+
+proof fn next_item_may_begin_a_block(items: Int, per: Int, price: Int) {
+  require items >= 0, per >= 1
+  claim (items + 1).ceil_div(per) * price
+    == items.ceil_div(per) * price + if items % per == 0 { price } else { 0 }
+
+  prove (items + 1).ceil_div(per) == items / per + 1
+  prove items.ceil_div(per) == items / per + if items % per == 0 { 0 } else { 1 }
+}
