@@ -13,6 +13,11 @@ pub data Money { cents: Nat }
 
 pub Money is Shown {
   fn text(self) -> Text {
+    // What's printed is the exact amount, with two digits for its cents.
+    spec cents = @value()
+    claim result.bytes
+      == decimal_with_commas(cents / 100) + ['.'] + decimal(cents / 10 % 10) + decimal(cents % 10)
+
     digits = @cents.decimal().pad_start(3, '0')
     point = digits.size - 2
     "{digits[..point].with_commas()}.{digits[point..]}"
