@@ -83,6 +83,10 @@ test "a value that's out of range exits with 2, and says where it is" with scena
     expect run_changed(": 60", ": 101")
       == failure(2, `office: "discounts.small": must be at most 100`)
     expect run_changed(": 300", ": -1") == failure(2, `office: "filing": must be at least 0`)
+    expect run_changed(`"percent": 10`, `"percent": -10`)
+      == failure(2, `office: "late.percent": must be at least 0`)
+    expect run_changed(": 80", ": 100.01")
+      == failure(2, `office: "discounts.micro": must be at most 100`)
     expect run_changed(": 300", ": 1.005")
       == failure(2, `office: "filing": must have at most 2 digits after the point`)
     expect run_changed(`"per": 50`, `"per": 0`)
@@ -97,6 +101,65 @@ test "a misspelled field isn't skipped" with scenarios {
     result = run_changed("is_late", "is_lat")
     expect result.exit_code == 2 and result.stdout == ""
     expect result.stderr.contains("Did you mean is_late?")
+  })
+}
+
+test "an unknown field is an error at any depth, in either file" with scenarios {
+  with_examples(() => {
+    name = each("excess_claims", "per", "flat", "micro\":", "refers_to", "drawings")
+    result = run_changed("\"{name}", "\"x{name}")
+    expect result.exit_code == 2 and result.stdout == ""
+    expect result.stderr.contains("isn't allowed here")
+  })
+}
+
+// Runs the command on these files, and returns the last word of each line, such as its amount.
+fn figures(office_json: Str, application_json: Str) -> Text {
+  write_file("office", office_json)
+  write_file("application", application_json)
+  result = run_command("office application")
+  expect result.exit_code == 0 and result.stderr == ""
+  result.stdout.lines().filter_map(line => line.words().last()).join(" ")
+}
+
+test "an office charges no fee and gives no discount that it leaves out" with scenarios {
+  with_examples(() => {
+    optional = each("", `, "late": {}, "discounts": {}`)
+    expect figures(
+      `{"method": "each_once", "filing": 12.34` + optional + "}",
+      lamp.replace("small", "micro"),
+    ) == "7 3 1 7 101 12.34 0.00 0.00 0.00 0.00 0.00 0.00 12.34"
+  })
+}
+
+test "an application is on time unless it says otherwise, and has no pages that it leaves out"
+    with scenarios {
+  with_examples(() => {
+    expect figures(office, `{"claims": [], "pages": {}, "applicants": ["large"]}`)
+      == "0 0 0 0 0 300.00 0.00 0.00 0.00 0.00 0.00 0.00 300.00"
+  })
+}
+
+test "a field that decides the bill has no default" with scenarios {
+  with_examples(() => {
+    (file, path, field) = each(
+      ("office", "method", `"method": "direct_references",`),
+      ("office", "filing", `"filing": 300,`),
+      ("office", "size[0].above", `"above": 100,`),
+      ("office", "size[0].price", `"price": 400,`),
+      ("lamp", "claims[1].number", `"number": 2,`),
+      ("lamp", "applicants", `"applicants": ["small", "micro"],`),
+      ("lamp", "pages", `"pages": {"description": 90, "claims": 3, "abstract": 1, "drawings": 7},`),
+    )
+
+    expect run_changed(field, "") == failure(2, "{file}: \"{path}\": is needed")
+  })
+}
+
+test "an application has to list its claims, even if there are none" with scenarios {
+  with_examples(() => {
+    write_file("lamp", `{"pages": {}, "applicants": ["large"]}`)
+    expect run_command("office lamp") == failure(2, `lamp: "claims": is needed`)
   })
 }
 
