@@ -73,6 +73,24 @@ test "large counts are printed with commas" {
   expect savings_report(quoted).lines()[12] == "   12      1,024   0.00  12"
 }
 
+const counts_with_gaps = """
+  Claims                            3,000
+  Independent claims                2,000
+  Claims with alternatives          1,000
+  Chargeable claims                 4,000
+
+  """
+
+test "the bill counts the claims that are there, and not the gaps between their numbers" {
+  claims = List.filled_by(3000, at => Claim {
+    number: 2 * at + 2,
+    refers_to: if at < 2000 { [] } else { [2, 4] },
+  })
+
+  report = bill_report(quote(sample_office(), Application { ..lamp(), claims }))
+  expect report[..counts_with_gaps.size] == counts_with_gaps
+}
+
 test "the ranges stand for just the numbers that they were given" (is_listed: List<Bool>) {
   var numbers = List<ClaimNumber>()
   for at, listed in is_listed {
