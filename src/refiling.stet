@@ -12,17 +12,20 @@ pub fn is_saving_kept(quote: Quote, number: Int) -> Bool {
   // What's left is never refused, and costs just what was promised.
   claim succeeds and result
 
-  found = saving(quote, number) else return true
+  found = saving(quote, number) else return true  // It claims that only a missing number gets none.
   claims = quote.application.claims
   rest = claims.filter(each => not found.dropped.has(each.number))
 
   spec is_kept = quote.counted.claims.numbers.map(each => not found.dropped.has(each))
   spec origins = kept_positions(is_kept)
   proof filter_picks(claims, found.dropped, is_kept)
+
+  // A claim goes with any of its parents, so none that's left refers to one that's gone.
   prove is_closed(quote.counted.claims, is_kept)
   proof rest_is_sound(quote.counted.claims, claims, is_kept, rest)
   fresh = fees.quote(quote.office, Application { ..quote.application, claims: rest })
 
+  // Positions have shifted, but each claim has the same parents, and so the same count.
   proof same_parents(
     quote.counted.claims, claims, is_kept, fresh.counted.claims, fresh.application.claims,
   )
@@ -65,6 +68,7 @@ spec fn is_closed(set: ClaimSet, is_kept: [Bool]) -> Bool {
   }
 }
 
+// Whether `rest` has just the claims at these positions.
 spec fn is_picked(rest: [Claim], claims: [Claim], origins: [Int]) -> Bool {
   rest.size == origins.size and every at in 0..rest.size {
     0 <= origins[at] < claims.size and rest[at] == claims[origins[at]]
@@ -83,8 +87,6 @@ proof fn filter_picks(claims: [Claim], dropped: [ClaimNumber], is_kept: [Bool]) 
   if claims.size > 0 {
     last = claims.size - 1
     filter_picks(claims[..last], dropped, is_kept[..last])
-    prove identical(claims, claims[..last] + [claims[last]])
-    filter_join(claims[..last], [claims[last]], each => not dropped.has(each.number))
   }
 }
 
@@ -102,6 +104,7 @@ spec fn has_same_parents(part: ClaimSet, whole: ClaimSet, origins: [Int]) -> Boo
   }
 }
 
+// Whether the new positions in `now` are of the claims that were at those in `before`.
 spec fn are_moved(now: [Size], before: [Size], origins: [Int]) -> Bool {
   now.size == before.size
     and every i in 0..now.size { now[i] < origins.size and origins[now[i]] == before[i] }
@@ -119,7 +122,6 @@ proof fn same_parents(
   claim has_same_parents(part, whole, kept_positions(is_kept))
 
   origins = kept_positions(is_kept)
-  prove every at in 0..rest.size { part.numbers[at] == whole.numbers[origins[at]] }
   prove every at in 0..rest.size {
     are_moved(part.parents[at], whole.parents[origins[at]], origins)
   } by {
@@ -159,20 +161,15 @@ proof fn same_parents_of(
 
   moved = now.map(parent => origins.get(parent) else 0)
   same = before.map(parent => Int(parent))
-  prove every i in 0..now.size { moved[i] == origins[now[i]] }
-  prove every i in 0..now.size {
-    any j in 0..before.size { origins[now[i]] == before[j] }
-  }
 
   prove every j in 0..before.size {
     any i in 0..now.size { origins[now[i]] == before[j] }
   }
 
-  prove every i in 0..now.size { same.has(moved[i]) }
-  prove every j in 0..before.size { moved.has(same[j]) }
   same_members_sorted(moved, same, (a, b) => a < b)
 }
 
+// The first `size` claims that are left count as they did, by induction on `size`.
 proof fn same_counts(whole: Counted, part: Counted, origins: [Int], size: Int) {
   require part.method == whole.method, has_same_parents(part.claims, whole.claims, origins)
   require 0 <= size <= origins.size

@@ -80,17 +80,12 @@ pub proof fn next_item_costs_its_tier(scale: Scale, at: Size, count: Int) {
     every i in 0..j { scale[i].above < scale[j].above }
   }
 
-  prove every other in 0..scale.size {
-    other == at or tier_cents(scale, other, count + 1) == tier_cents(scale, other, count)
-  }
-
   sum_differs_at(
     range_list(0, scale.size),
     at,
     other => tier_cents(scale, other, count + 1),
     other => tier_cents(scale, other, count),
   )
-  prove added == tier_cents(scale, at, count + 1) - tier_cents(scale, at, count)
   next_item_may_begin_a_block(count - scale[at].above, scale[at].per, scale[at].price.units)
 }
 
@@ -98,7 +93,4 @@ proof fn next_item_may_begin_a_block(items: Int, per: Int, price: Int) {
   require items >= 0, per >= 1
   claim (items + 1).ceil_div(per) * price
     == items.ceil_div(per) * price + if items % per == 0 { price } else { 0 }
-
-  prove (items + 1).ceil_div(per) == items / per + 1
-  prove items.ceil_div(per) == items / per + if items % per == 0 { 0 } else { 1 }
 }
