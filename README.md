@@ -81,25 +81,48 @@ fn main() {
 
 ## What's proved
 
+These hold for any office and any number of claims. They're about calls that return, so they don't
+rule out running out of memory, and they rely on the claims of Stet's own libraries.
+
 - An application gets a quote exactly when its claims' numbers rise, and each claim refers only to
   earlier claims that are there.
 - A refusal names the first number that's out of order, or if there's none, the first bad reference,
-  with its claim and the true reason.
-- Each claim's count is exactly what the office's method gives, and at least 1.
-- Each fee follows the office's prices, and tiers charge nothing within their allowance. There's a
-  late fee only if the application is late.
+  with its claim and the true reason. Its wording is only tested.
+- Each claim's count is exactly what the table of methods gives, and at least 1. Without alternatives,
+  there are just as many chargeable claims as claims.
+- Each fee follows the office's prices, and tiers charge nothing within their allowance. One more
+  item adds its own tier's price if it begins a block, and otherwise nothing. There's a late fee
+  only if the application is late.
 - The applicants get no discount unless all of them qualify, and they get the best one that all do.
-- The total is the fees less the discount, which is never more than the fees.
+- The total is the fees less the discount, which is never more than the fees. A percentage is rounded
+  by at most half a cent.
 - A saving lists just the claim and its dependents, each once and in order. Dropping them never
   raises the bill.
 - If you drop them and ask for a new quote, with the same pages, applicants and lateness, it isn't
   refused. Each line of its bill is what the saving promised, and the total has fallen by just the
   amount that was shown (src/refiling.stet).
+- An amount's text is its exact value, with commas and two decimal places. Which line it's printed on
+  is only tested.
+- Once its arguments are accepted, the command prints nothing without a quote. It exits with 1 if a
+  claim is refused, 3 if writing the output fails, and 0 only if that succeeds. Any other failure
+  exits with 2.
 - Whatever the command is given, no index in this project's code goes out of range.
 
 ## What's only tested
 
-- Reading the JSON, printing the amounts and tables, and the exit codes.
+- Reading the JSON: its defaults, the fields that it needs, and that an unknown one is an error.
+- The tables: which number goes on which line, the counts' digits, and the ranges of dropped claims.
+- The messages, the exit code for a wrong argument, and 141. That a failed write is noticed is tested
+  on the built program.
+- That the formulas in the claims mean what this page says. A plain model, which walks every path and
+  prices each item by itself, checks the totals and savings of generated applications of up to nine
+  claims.
 
-The ranges of prices, percentages and pages, the order of tiers, and that there's an applicant are
-checked at run time, as the files are read.
+## What's checked at run time
+
+- The ranges of prices, percentages, pages and claim numbers, the order of tiers, and that there's an
+  applicant. The command checks these as it reads the files.
+- That a position or a list that's passed to `left_without` or `tally_of` fits the claims. A caller of
+  the library that gets this wrong panics.
+- Four things that the code assumes, and would panic on: that two divisors aren't zero, that a
+  subtraction doesn't go below zero, and that each of a quote's claims has a saving.
