@@ -60,6 +60,9 @@ fn main() -> u8 {
   claim if run failed Failure.bad_input(_) { result == 2 }
   claim if run failed Failure.write_failed(_) { result == 3 }
 
+  // Apart from the help, all that's printed comes from `run`, and so follows a quote.
+  claim never uses Stdout except [run, cli.read, cli.report]
+
   options = cli.read<Options>("claim-fees") catch e { return cli.report(e) }
   run(options) catch failure {
     return match failure {

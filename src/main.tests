@@ -72,6 +72,14 @@ test "refused claims exit with 1, and get no bill" with scenarios {
   })
 }
 
+test "--savings prints nothing when there's no quote" with scenarios {
+  with_examples(() => {
+    write_file("lamp", lamp.replace("[5]", "[6]"))
+    expect run_command("--savings office lamp") == failure(1, "claim 6 refers to itself")
+    expect run_command("--savings office x") == failure(2, `"x": no such file or folder`)
+  })
+}
+
 test "a value that's out of range exits with 2, and says where it is" with scenarios {
   with_examples(() => {
     expect run_changed(`["small", "micro"]`, "[]")
