@@ -37,6 +37,12 @@ fn run(options: Options) {
   claim (fails Failure.refused(_)) == fees.quote failed
   claim (fails Failure.write_failed(_)) == io.with_stdout failed
 
+  // The quote is for just what was read from the two files.
+  claim before fees.quote(rules, filed) {
+    read_json<Office>(options.office) returned rules
+      and read_json<Application>(options.application) returned filed
+  }
+
   office = read_json<Office>(options.office)
   application = read_json<Application>(options.application)
   quote = fees.quote(office, application) catch refusal { fail Failure.refused("{refusal}") }

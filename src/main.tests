@@ -130,6 +130,15 @@ fn figures(office_json: Str, application_json: Str) -> Text {
   result.stdout.lines().filter_map(line => line.words().last()).join(" ")
 }
 
+test "one large applicant in the file costs the discount, wherever they're listed" with scenarios {
+  with_examples(() => {
+    var statuses = List.filled(6, `"micro"`)
+    statuses[each(0..6)] = `"large"`
+    expect figures(office, lamp.replace(`"small", "micro"`, statuses.join(", ")))
+      == "7 3 1 9 101 300.00 400.00 500.00 800.00 400.00 390.00 0.00 2,790.00"
+  })
+}
+
 test "an office charges no fee and gives no discount that it leaves out" with scenarios {
   with_examples(() => {
     optional = each("", `, "late": {}, "discounts": {}`)
