@@ -19,7 +19,12 @@ This prints the counts and the bill, and `--savings` adds a row for each claim:
 
 It exits with 1 if a claim is refused, 2 if an argument or a file is wrong, and 3 if the bill
 couldn't be written in full. If a pipe's reader goes away, it exits with 141, as other commands do.
-The savings take time that grows with the square of the claims: about 5 seconds for 20,000.
+If the text of `--help` can't be written, it exits with 101.
+
+The savings take time that grows with the number of claims times the number of claims and references.
+For 20,000 claims that's about 5 seconds, or 20 if each has 100 alternatives. The table is built in
+memory, and can be far larger than the application: a chain of 20,000 claims with a gap after each
+number prints 1.3 GB, and needs twice that.
 
 **An application** ([example](examples/lamp.json)) has these fields, and `is_late` is optional.
 
@@ -79,6 +84,10 @@ fn main() {
 }
 ```
 
+To use it in another project, run `stet add DIR/src firm/fees` there, where DIR is this folder and
+`firm` is any scope that you like. The imports are then `firm/fees`, `firm/fees/claims`,
+`firm/fees/savings` and `firm/fees/scales`.
+
 ## What's proved
 
 These hold for any office and any number of claims. They're about calls that return, so they don't
@@ -103,9 +112,10 @@ rule out running out of memory, and they rely on the claims of Stet's own librar
   amount that was shown (src/refiling.stet).
 - An amount's text is its exact value, with commas and two decimal places. Which line it's printed on
   is only tested.
-- Once its arguments are accepted, the command prints nothing without a quote. It exits with 1 if a
-  claim is refused, 3 if writing the output fails, and 0 only if that succeeds. Any other failure
-  exits with 2.
+- The command quotes for just the office and the application that it read.
+- Once its arguments are accepted, the command prints nothing but errors without a quote. It exits
+  with 1 if a claim is refused, 3 if writing the output fails, and 0 only if that succeeds. Any other
+  failure exits with 2. That the output holds the tables, in full, is only tested.
 - Whatever the command is given, no index in this project's code goes out of range.
 
 ## What's only tested
@@ -121,7 +131,8 @@ rule out running out of memory, and they rely on the claims of Stet's own librar
 ## What's checked at run time
 
 - The ranges of prices, percentages, pages and claim numbers, the order of tiers, and that there's an
-  applicant. The command checks these as it reads the files.
+  applicant. The command checks these as it reads the files. A caller of the library that builds such
+  a value wrongly panics, and doesn't get a Refusal.
 - That a position or a list that's passed to `left_without` or `tally_of` fits the claims. A caller of
   the library that gets this wrong panics.
 - Four things that the code assumes, and would panic on: that two divisors aren't zero, that a
