@@ -4,6 +4,15 @@
 - **Does a claim go when just one of its alternatives is dropped?** Here it does. If claim 4 refers
   to "claim 2 or 3", it's a dependent of both, and dropping either one drops it. What's left can
   then be filed as it stands. An attorney might reword claim 4 and keep it, which would save less.
+- **Should a claim with alternatives be allowed to refer to another such claim?** Here it is, with no
+  warning, though some offices object. Under `direct_references`, adding an alternative can then lower
+  the bill: if claim 4 counts as 3, a claim on "claim 4" counts as 3, but one on "claim 3 or 4" as 2.
+  An office could instead have a setting that refuses such claims.
+- **Does the discount come off every fee?** Here it does, even the late one. For an office that
+  discounts only some of its fees, the bill would be too low. Each fee could instead have its own rate.
+- **Should an application with no pages or no claims get a bill?** Here it does, and a kind of page
+  that's left out counts as 0. So forgetting `drawings` can lose a size fee, with no warning. All four
+  kinds could instead be required.
 - **Which offices?** The spec names none, so an office's method and prices are input.
 - **What makes a filing late?** The spec gives no deadlines, so the caller says whether it is.
 
