@@ -1,20 +1,7 @@
 # Notes
 
 ## Open questions
-- **Does a claim go when just one of its alternatives is dropped?** Here it does. If claim 4 refers
-  to "claim 2 or 3", it's a dependent of both, and dropping either one drops it. What's left can
-  then be filed as it stands. An attorney might reword claim 4 and keep it, which would save less.
-- **Should a claim with alternatives be allowed to refer to another such claim?** Here it is, with no
-  warning, though some offices object. Under `direct_references`, adding an alternative can then lower
-  the bill: if claim 4 counts as 3, a claim on "claim 4" counts as 3, but one on "claim 3 or 4" as 2.
-  An office could instead have a setting that refuses such claims.
-- **Does the discount come off every fee?** Here it does, even the late one. For an office that
-  discounts only some of its fees, the bill would be too low. Each fee could instead have its own rate.
-- **Should an application with no pages or no claims get a bill?** Here it does, and a kind of page
-  that's left out counts as 0. So forgetting `drawings` can lose a size fee, with no warning. All four
-  kinds could instead be required.
-- **Which offices?** The spec names none, so an office's method and prices are input.
-- **What makes a filing late?** The spec gives no deadlines, so the caller says whether it is.
+None.
 
 ## Rules that must always hold
 1. A claim that refers to itself, a later claim or a missing one is refused, and a sound set of
@@ -25,8 +12,14 @@
 5. The bill adds up to the cent, and a discount is never more than the fees.
 6. If I drop a claim and its dependents, my bill falls by just the saving that I was shown, and no
    claim that's left refers to one that's gone.
+7. If I file the claims as an amendment's table lists them, with the amended pages, they're accepted
+   and cost just the total that I was shown.
+8. A claim that I neither cancel nor replace goes just when it had references and all of them have
+   gone. Otherwise it keeps just the references that are left.
+9. Renumbering never changes a count or an amount.
 
 ## Other rules
+- An office's method and prices are input, and the caller says whether a filing is late.
 - Claim numbers start at 1 or above, and may have gaps, as after a cancellation. A number in a gap
   is a missing claim. A number that's repeated or out of order is refused.
 - Only one fault is reported: the first number that's out of order, or if there's none, the first bad
@@ -39,5 +32,24 @@
 - The discount comes off all the fees, including the late one.
 - Amounts have two decimal places and no currency. The late percentage and the discount are each
   rounded once, to the nearest cent, with half a cent going up.
+- A saving drops a claim when any one of its alternatives goes, even in an amended application.
 - A saving leaves the page count as it is. Each is for one claim's drop alone, so they can't be added.
 - A field that the command doesn't know is an error.
+
+### Amendments
+- An amendment cancels, replaces and adds claims, changes page counts and may renumber. Its numbers,
+  and those in its refusals, are the ones before any renumbering. Applicants and lateness stay.
+- It's refused if the application is, even if it would mend the fault. It's also refused if its
+  `claims` aren't in rising order, if it cancels a claim that the application lacks or that `claims`
+  gives, if a new claim's number isn't above all of the application's, or if a claim that it gives
+  would be refused in the amended application. The first fault in that order is reported.
+- Cancelling claim 0 or below is refused as cancelling a missing claim, and isn't a malformed file.
+- All the files are read before anything is refused, so a malformed one exits with 2 whatever else
+  is wrong. A null in an amendment is malformed, as it is in an application.
+- A claim that `claims` gives never falls and has nothing struck. Its reference to a claim that goes,
+  whether earlier or later, is to a missing claim.
+- A claim is `reworded` just when it refers to a different set of claims. So one that's replaced with
+  the same references, or whose references are only renumbered, is `kept`.
+- Once the bill is paid, what's due is the sum of the rises in the excess claims, excess independent
+  claims, alternatives and size fees, less the discount on that sum. Nothing is refunded or offset,
+  and no late fee is added.
