@@ -54,6 +54,15 @@ number prints 1.3 GB, and needs twice that.
 
 An independent claim always counts as 1. Counts and fees have no upper limit.
 
+**Take care.** The command gives no warning of these:
+
+- The discount comes off every fee, even the late one. If your office discounts only some of its
+  fees, the bill will be too low.
+- Pages that are left out of an application count as 0, so forgetting `drawings` can lose a size fee.
+- Alternatives that rest on alternatives aren't refused, though some offices object to them. Under
+  `direct_references` they can even lower the bill: if claim 4 counts as 3, a claim on "claim 4"
+  counts as 3, but one on "claim 3 or 4" as 2.
+
 ## The library
 
 From a file in src/:
