@@ -54,6 +54,13 @@ pub fn Money.minus(self, other: Money) -> Money {
   Money { cents: @cents.checked_sub(other.cents) else panic("callers prove that it's no larger") }
 }
 
+// How much more this is than `other`, which is nothing if it's no more.
+pub fn Money.excess_over(self, other: Money) -> Money {
+  claim result.value() == max(@value() - other.value(), 0)
+
+  Money { cents: @cents.checked_sub(other.cents) else Nat.zero() }
+}
+
 pub fn Money.times(self, count: Nat) -> Money { Money { cents: @cents.mul(count) } }
 
 // That percentage of so many cents, to the nearest cent, with half a cent rounded up.

@@ -105,3 +105,8 @@ fn staying(before: Claim, after: Claim) -> Outcome {
   is_same = Set.of(before.refers_to) == Set.of(after.refers_to)
   Outcome { number: before.number, change: if is_same { :kept } else { :reworded }, becomes: after }
 }
+
+// The claims to file.
+pub fn claims_left(outcomes: [Outcome]) -> List<Claim> {
+  outcomes.filter_map(outcome => outcome.becomes)
+}

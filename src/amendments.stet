@@ -1,0 +1,56 @@
+// What an amendment does to an application's claims, and what it costs.
+
+pub module
+
+import ./claims { Claim, Refusal }
+import ./fees { Application, Bill, Pages, Quote }
+import ./money { Money }
+import ./revisions { Conflict, Outcome, claims_left, revise }
+
+pub data Amendment {
+  cancel: List<Int> = [],
+  claims: List<Claim> = [],  // Each replaces the claim with its number, or else is new.
+  pages: PageChanges = PageChanges {},
+}
+
+// New counts for some kinds of page. Unlike in `Pages`, a kind that's left out stays as it was.
+pub data PageChanges {
+  description: Size? = none,
+  claims: Size? = none,
+  abstract: Size? = none,
+  drawings: Size? = none,
+}
+
+fn PageChanges.applied_to(self, pages: Pages) -> Pages {
+  Pages {
+    description: @description else pages.description,
+    claims: @claims else pages.claims,
+    abstract: @abstract else pages.abstract,
+    drawings: @drawings else pages.drawings,
+  }
+}
+
+pub type Difference = costs_more(Money) | saves(Money)
+
+pub data Amended {
+  quote: Quote,             // for the amended application
+  outcomes: List<Outcome>,  // for every claim, old or new, in order
+  total_before: Money,
+  difference: Difference,
+}
+
+pub fn amend(original: Quote, amendment: Amendment) -> Amended fails Refusal | Conflict {
+  application = original.application
+  outcomes = revise(application.claims, amendment.cancel, amendment.claims)
+  pages = amendment.pages.applied_to(application.pages)
+  quote =
+    fees.quote(original.office, Application { ..application, claims: claims_left(outcomes), pages })
+
+  difference = change_in_total(original.bill, quote.bill)
+  Amended { quote, outcomes, total_before: original.bill.total, difference }
+}
+
+fn change_in_total(before: Bill, after: Bill) -> Difference {
+  rise = after.total.excess_over(before.total)
+  if rise.is_zero() { :saves(before.total.minus(after.total)) } else { :costs_more(rise) }
+}

@@ -1,0 +1,74 @@
+import ./fees { Office, quote }
+import ./samples { lamp, numbered, sample_office }
+
+fn amend_lamp(amendment: Amendment) -> Amended { amend(quote(sample_office(), lamp()), amendment) }
+
+fn describe(difference: Difference) -> Text {
+  match difference {
+    :costs_more(amount) => "costs {amount} more"
+    :saves(amount) => "saves {amount}"
+  }
+}
+
+test "an empty amendment changes nothing" {
+  amended = amend_lamp(Amendment {})
+  expect amended.quote.application == lamp()
+  expect amended.quote.bill.total == amended.total_before
+  expect describe(amended.difference) == "saves 0.00"
+}
+
+test "the difference is between the two totals" {
+  expect describe(amend_lamp(Amendment { cancel: [2] }).difference) == "saves 1,100.00"
+
+  amended = amend_lamp(Amendment { claims: [Claim { number: 8 }] })
+  expect "{amended.total_before} to {amended.quote.bill.total}" == "2,400.00 to 3,000.00"
+  expect describe(amended.difference) == "costs 600.00 more"
+}
+
+test "only the kinds of page that are named change, even to 0" {
+  (changes, expected) = each(
+    (PageChanges { description: 0 }, Pages { ..lamp().pages, description: 0 }),
+    (PageChanges { claims: 20 }, Pages { ..lamp().pages, claims: 20 }),
+    (PageChanges { abstract: 20 }, Pages { ..lamp().pages, abstract: 20 }),
+    (PageChanges { drawings: 20 }, Pages { ..lamp().pages, drawings: 20 }),
+  )
+
+  expect amend_lamp(Amendment { pages: changes }).quote.application
+    == Application { ..lamp(), pages: expected }
+}
+
+test "cancelling every claim leaves the fees that aren't for claims" {
+  amended = amend_lamp(Amendment { cancel: [1, 5, 7] })
+  expect amended.quote.application.claims.is_empty()
+  expect "{amended.quote.bill.total}" == "700.00"
+}
+
+test "striking an alternative can raise the bill, when the one that's left counts as more" {
+  office = Office { ..sample_office(), excess_independent: [] }
+  claims = numbered([[], [], [], [], [], [1, 2, 3, 4], [5, 6]])
+  amended = amend(quote(office, Application { ..lamp(), claims }), Amendment { cancel: [5] })
+  expect describe(amended.difference) == "costs 100.00 more"
+}
+
+// Cancels claim 5, so that claim 6 falls, and gives claim 3 a reference to `target`.
+fn refusal_for(target: Int) -> Text {
+  amendment = Amendment {
+    cancel: [5],
+    claims: [Claim { number: 3, refers_to: [1, target] }, Claim { number: 9 }],
+  }
+
+  _ = amend_lamp(amendment) catch refusal { return "{refusal}" }
+  "accepted"
+}
+
+test "a claim that's given is checked against the amended application" {
+  expect refusal_for(2) == "accepted"
+  expect refusal_for(3) == "claim 3 refers to itself"
+  for later in [4, 9] {
+    expect refusal_for(later) == "claim 3 refers to claim {later}, which comes later"
+  }
+
+  for missing in [5, 6, 8, 0] {
+    expect refusal_for(missing) == "claim 3 refers to claim {missing}, which is missing"
+  }
+}
