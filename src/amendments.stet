@@ -5,12 +5,13 @@ pub module
 import ./claims { Claim, Refusal }
 import ./fees { Application, Bill, Pages, Quote }
 import ./money { Money }
-import ./revisions { Conflict, Outcome, claims_left, revise }
+import ./revisions { Conflict, Outcome, claims_left, renumbered, revise }
 
 pub data Amendment {
   cancel: List<Int> = [],
   claims: List<Claim> = [],  // Each replaces the claim with its number, or else is new.
   pages: PageChanges = PageChanges {},
+  renumber: Bool = false,
 }
 
 // New counts for some kinds of page. Unlike in `Pages`, a kind that's left out stays as it was.
@@ -33,7 +34,7 @@ fn PageChanges.applied_to(self, pages: Pages) -> Pages {
 pub type Difference = costs_more(Money) | saves(Money)
 
 pub data Amended {
-  quote: Quote,             // for the amended application
+  quote: Quote,             // for the amended application, in final numbers
   outcomes: List<Outcome>,  // for every claim, old or new, in order
   total_before: Money,
   difference: Difference,
@@ -41,7 +42,9 @@ pub data Amended {
 
 pub fn amend(original: Quote, amendment: Amendment) -> Amended fails Refusal | Conflict {
   application = original.application
-  outcomes = revise(application.claims, amendment.cancel, amendment.claims)
+  var outcomes = revise(application.claims, amendment.cancel, amendment.claims)
+  if amendment.renumber { outcomes = renumbered(outcomes) }
+
   pages = amendment.pages.applied_to(application.pages)
   quote =
     fees.quote(original.office, Application { ..application, claims: claims_left(outcomes), pages })

@@ -51,24 +51,34 @@ test "striking an alternative can raise the bill, when the one that's left count
 }
 
 // Cancels claim 5, so that claim 6 falls, and gives claim 3 a reference to `target`.
-fn refusal_for(target: Int) -> Text {
+fn refusal_for(target: Int, renumber: Bool) -> Text {
   amendment = Amendment {
     cancel: [5],
     claims: [Claim { number: 3, refers_to: [1, target] }, Claim { number: 9 }],
+    renumber,
   }
 
   _ = amend_lamp(amendment) catch refusal { return "{refusal}" }
   "accepted"
 }
 
-test "a claim that's given is checked against the amended application" {
-  expect refusal_for(2) == "accepted"
-  expect refusal_for(3) == "claim 3 refers to itself"
+test "a claim that's given is checked against the amended application, in its old numbers" {
+  renumber = each(false, true)
+  expect refusal_for(2, renumber) == "accepted"
+  expect refusal_for(3, renumber) == "claim 3 refers to itself"
   for later in [4, 9] {
-    expect refusal_for(later) == "claim 3 refers to claim {later}, which comes later"
+    expect refusal_for(later, renumber) == "claim 3 refers to claim {later}, which comes later"
   }
 
   for missing in [5, 6, 8, 0] {
-    expect refusal_for(missing) == "claim 3 refers to claim {missing}, which is missing"
+    expect refusal_for(missing, renumber) == "claim 3 refers to claim {missing}, which is missing"
   }
+}
+
+test "renumbering changes the claims' numbers, and no count or amount" {
+  plain = amend_lamp(Amendment { cancel: [1] })
+  moved = amend_lamp(Amendment { cancel: [1], renumber: true })
+  expect plain.quote.counted.claims.numbers == [5, 6, 7]
+  expect moved.quote.application.claims == numbered([[], [1], []])
+  expect moved.quote.tally == plain.quote.tally and moved.quote.bill == plain.quote.bill
 }

@@ -2,7 +2,7 @@
 
 pub module
 
-import ./claims { Claim, ClaimNumber, Refusal }
+import ./claims { Claim, ClaimNumber, ClaimSet, Refusal }
 
 pub type Change =
   | cancelled
@@ -109,4 +109,26 @@ fn staying(before: Claim, after: Claim) -> Outcome {
 // The claims to file.
 pub fn claims_left(outcomes: [Outcome]) -> List<Claim> {
   outcomes.filter_map(outcome => outcome.becomes)
+}
+
+// Makes the claims that are left 1, 2, 3 and so on. They're checked first, so that a refusal names
+// the numbers that the attorney wrote.
+internal fn renumbered(outcomes: [Outcome]) -> List<Outcome> fails Refusal {
+  left = ClaimSet(claims_left(outcomes))
+  outcomes.map(outcome => Outcome {
+    ..outcome,
+    becomes: outcome.becomes.map(each => with_final_numbers(each, left)),
+  })
+}
+
+fn with_final_numbers(written: Claim, left: ClaimSet) -> Claim {
+  Claim {
+    number: final_number(written.number, left),
+    refers_to: written.refers_to.map(target => Int(final_number(target, left))),
+  }
+}
+
+fn final_number(number: Int, left: ClaimSet) -> ClaimNumber {
+  at = left.position(number) else panic("the claims left refer only to one another")
+  at + 1
 }
