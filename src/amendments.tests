@@ -1,5 +1,7 @@
+import ./discounts { Discounts }
 import ./fees { Office, quote }
 import ./samples { lamp, numbered, sample_office }
+import ./scales { Tier }
 
 fn amend_lamp(amendment: Amendment) -> Amended { amend(quote(sample_office(), lamp()), amendment) }
 
@@ -7,6 +9,7 @@ fn describe(difference: Difference) -> Text {
   match difference {
     :costs_more(amount) => "costs {amount} more"
     :saves(amount) => "saves {amount}"
+    :due_now(amount) => "{amount} due"
   }
 }
 
@@ -81,4 +84,41 @@ test "renumbering changes the claims' numbers, and no count or amount" {
   expect plain.quote.counted.claims.numbers == [5, 6, 7]
   expect moved.quote.application.claims == numbered([[], [1], []])
   expect moved.quote.tally == plain.quote.tally and moved.quote.bill == plain.quote.bill
+}
+
+fn once_paid(office: Office, application: Application, amendment: Amendment) -> Text {
+  describe(amend(quote(office, application), Amendment { ..amendment, is_paid: true }).difference)
+}
+
+test "once the bill is paid, each of the four fees' rises is due, with no late fee" {
+  application = Application { ..lamp(), claims: numbered([[], []]), is_late: true }
+  amendment = Amendment {
+    claims: numbered([[], [], [], [1, 2, 3]]),
+    pages: PageChanges { drawings: 57 },
+  }
+
+  // That's 100 for a claim, 500 for an independent one, 800 for alternatives and 400 for pages.
+  expect once_paid(sample_office(), application, amendment) == "1,800.00 due"
+}
+
+test "nothing is refunded, and a fall in one fee offsets no rise in another" {
+  expect once_paid(sample_office(), lamp(), Amendment { cancel: [1] }) == "0.00 due"
+
+  longer = Amendment { cancel: [1], pages: PageChanges { drawings: 57 } }
+  expect once_paid(sample_office(), lamp(), longer) == "400.00 due"
+}
+
+test "the discount on what's due is rounded once, with half a cent going up" {
+  office = Office {
+    method: :each_once,
+    filing: 0,
+    excess_claims: [Tier { above: 7, price: 0.01 }],
+    excess_independent: [Tier { above: 3, price: 0.01 }],
+    size: [Tier { above: 101, price: 0.01 }],
+    discounts: Discounts { small: 50 },
+  }
+
+  // Half of 0.03 rounds to 0.02. Rounding each fee's discount would leave nothing to pay.
+  amendment = Amendment { claims: [Claim { number: 8 }], pages: PageChanges { drawings: 8 } }
+  expect once_paid(office, Application { ..lamp(), applicants: [:small] }, amendment) == "0.01 due"
 }
