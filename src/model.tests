@@ -1,9 +1,11 @@
 // Compares the library with a slow, plain model, which calls none of its code.
+import ./amendments { Amendment, PageChanges, amend }
 import ./claims { Claim, ClaimSet, Refusal }
 import ./counting { Method }
 import ./discounts { Applicants, Discounts }
 import ./fees { Application, LateFee, Office, Pages, quote }
 import ./money { Money, Percent, Price }
+import ./revisions { Change, Outcome }
 import ./savings { saving }
 import ./scales { Scale, Tier }
 
@@ -192,4 +194,159 @@ test "a refusal names the claim at fault, and says why" (
 fn refusal_of(claims: [Claim]) -> Refusal? {
   _ = ClaimSet(claims) catch refusal { return refusal }
   none
+}
+
+type Edit = leave | cancel | replace(List<Few>)
+
+data AmendmentPlan { edits: [Edit; 9], added: List<ClaimPlan>, pages: [Few?; 4], renumber: Bool }
+  where added.size <= 2
+
+// Each reference that's given is to an earlier claim that stays, so the amendment is sound.
+fn make_amendment(claims: [Claim], plan: AmendmentPlan) -> Amendment {
+  var amendment = Amendment {
+    pages: PageChanges {
+      description: plan.pages[0].map(count => Size(count)),
+      claims: plan.pages[1].map(count => Size(count)),
+      abstract: plan.pages[2].map(count => Size(count)),
+      drawings: plan.pages[3].map(count => Size(count)),
+    },
+    renumber: plan.renumber,
+  }
+
+  for at, each in claims {
+    match plan.edits[at] {
+      :leave => {}
+      :cancel => amendment.cancel.insert(0, each.number)
+      :replace(picks) => give(edit amendment, claims, each.number, picks)
+    }
+  }
+
+  var number = claims.last()?.number else 0
+  for added in plan.added {
+    number += if added.skips_a_number { 2 } else { 1 }
+    give(edit amendment, claims, number, added.picks)
+  }
+
+  amendment
+}
+
+fn give(edit amendment: Amendment, claims: [Claim], number: Int, picks: [Few]) {
+  earlier = model_left(claims, amendment).filter(each => each.number < number)
+  var refers_to = List<Int>()
+  if not earlier.is_empty() {
+    for pick in picks { refers_to.push(earlier[pick % earlier.size].number) }
+  }
+
+  amendment.claims.push(Claim { number, refers_to })
+}
+
+fn with_number(claims: [Claim], number: Int) -> Claim? {
+  claims.first_where(each => each.number == number)
+}
+
+fn model_goes(claims: [Claim], amendment: Amendment, number: Int) -> Bool {
+  if amendment.cancel.has(number) { return true }
+  if with_number(amendment.claims, number) is not none { return false }
+  written = with_number(claims, number) else panic("the application is sound")
+  not written.refers_to.is_empty()
+    and written.refers_to.all(target => model_goes(claims, amendment, target))
+}
+
+// The amended claims, before any renumbering.
+fn model_left(claims: [Claim], amendment: Amendment) -> List<Claim> {
+  var left = copy amendment.claims
+  for each in claims {
+    if with_number(left, each.number) is none and not model_goes(claims, amendment, each.number) {
+      refers_to = each.refers_to.filter(target => not model_goes(claims, amendment, target))
+      left.push(Claim { number: each.number, refers_to })
+    }
+  }
+
+  left.sorted_by(each => each.number)
+}
+
+fn model_final(left: [Claim], amendment: Amendment, number: Int) -> Int {
+  if amendment.renumber { left.count(each => each.number <= number) } else { number }
+}
+
+fn model_outcome(claims: [Claim], amendment: Amendment, number: Int) -> Outcome {
+  left = model_left(claims, amendment)
+  now = with_number(left, number) else return Outcome {
+    number,
+    change: if amendment.cancel.has(number) { :cancelled } else { :fallen },
+    becomes: none,
+  }
+
+  change: Change = match with_number(claims, number) {
+    none => :new
+    some(was) if named_by(claims, was) == named_by(claims, now) => :kept
+    some(_) => :reworded
+  }
+
+  refers_to = now.refers_to.map(target => model_final(left, amendment, target))
+  Outcome {
+    number,
+    change,
+    becomes: Claim { number: model_final(left, amendment, number), refers_to },
+  }
+}
+
+// Prices each fee by itself, at an office that charges nothing else.
+fn model_due(office: Office, before: Application, after: Application) -> Int {
+  free = Office { method: office.method, filing: 0 }
+  single_fees: List<Office> = [
+    Office { ..free, excess_claims: office.excess_claims },
+    Office { ..free, excess_independent: office.excess_independent },
+    Office { ..free, alternatives: office.alternatives },
+    Office { ..free, size: office.size },
+  ]
+
+  rises = single_fees.sum(each => max(model_total(each, after) - model_total(each, before), 0))
+  model_total(Office { ..free, filing: Price.units(rises), discounts: office.discounts }, after)
+}
+
+test "an amendment's outcomes, total and difference match the model" (
+  office_plan: OfficePlan,
+  claim_plans: ClaimPlans,
+  plan: AmendmentPlan,
+  applicants: Applicants,
+  is_late: Bool,
+) {
+  office = make_office(office_plan)
+  claims = make_claims(claim_plans)
+  pages = Pages { description: 8, claims: 4, abstract: 1, drawings: 2 }
+  before = Application { claims, pages, applicants, is_late }
+  amendment = make_amendment(claims, plan)
+  amended = amend(quote(office, before), amendment)
+
+  numbers = Set.of((claims + amendment.claims).map(each => each.number)).keys().sorted()
+  expect amended.outcomes == numbers.map(number => model_outcome(claims, amendment, number))
+
+  after = Application {
+    ..before,
+    claims: amended.outcomes.filter_map(outcome => outcome.becomes),
+    pages: Pages {
+      description: plan.pages[0] else 8,
+      claims: plan.pages[1] else 4,
+      abstract: plan.pages[2] else 1,
+      drawings: plan.pages[3] else 2,
+    },
+  }
+
+  // Filing the claims as they're listed gets the bill that was shown, with or without renumbering.
+  expect quote(office, after).bill == amended.quote.bill
+  total = model_total(office, Application { ..after, claims: model_left(claims, amendment) })
+  expect cents_in(amended.quote.bill.total) == total
+  expect cents_in(amended.total_before) == model_total(office, before)
+
+  rise = total - model_total(office, before)
+  match amended.difference {
+    :costs_more(amount) => expect rise > 0 and cents_in(amount) == rise
+    :saves(amount) => expect cents_in(amount) == -rise
+    :due_now(_) => panic("the bill hasn't been paid")
+  }
+
+  paid = amend(quote(office, before), Amendment { ..amendment, is_paid: true })
+  expect paid.quote.bill == amended.quote.bill
+  expect paid.difference is :due_now(due) and cents_in(due) == model_due(office, before, after)
 }
