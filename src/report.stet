@@ -1,7 +1,9 @@
 // The tables that the command prints.
 import unicode
-import ./claims { ClaimNumber }
+import ./amendments { Amended }
+import ./claims { Claim, ClaimNumber }
 import ./fees { Quote }
+import ./revisions { Outcome }
 import ./savings { saving }
 
 pub fn bill_report(quote: Quote) -> Text {
@@ -38,6 +40,43 @@ pub fn savings_report(quote: Quote) -> Text {
   }
 
   unicode.format_table(rows, [:right, :right, :right, :left])
+}
+
+// What becomes of each claim, and then what that costs or saves.
+pub fn amendment_report(amended: Amended) -> Text {
+  outcomes_table(amended.outcomes) + "\n" + difference_table(amended)
+}
+
+fn outcomes_table(outcomes: [Outcome]) -> Text {
+  var rows: List<List<Text>> = [["Claim", "Becomes", "Change", "Refers to"]]
+  for outcome in outcomes {
+    rows.push(match outcome.becomes {
+      some(filed) => ["{outcome.number}", "{filed.number}", outcome.change.name, references(filed)]
+      none => ["{outcome.number}", "-", outcome.change.name, "-"]
+    })
+  }
+
+  unicode.format_table(rows, [:right, :right, :left, :left])
+}
+
+// A claim's references may be written in any order, and with repeats.
+fn references(filed: Claim) -> Text {
+  if filed.refers_to.is_empty() { return "-" }
+  var numbers =
+    filed.refers_to.map(target => ClaimNumber.of(target) else panic("the claim is sound"))
+  numbers.sort()
+  numbers.dedup()
+  number_ranges(numbers)
+}
+
+fn difference_table(amended: Amended) -> Text {
+  difference: List<Text> = match amended.difference {
+    :costs_more(amount) => ["Costs more", "{amount}"]
+    :saves(amount) => ["Saves", "{amount}"]
+    :due_now(amount) => ["Due now", "{amount}"]
+  }
+
+  unicode.format_table([["Total before", "{amended.total_before}"], difference], [:left, :right])
 }
 
 // Writes rising numbers with each unbroken run as a range, as in "1-3, 7".

@@ -1,3 +1,4 @@
+import ./amendments { Amendment, amend }
 import ./claims { Claim }
 import ./discounts { Discounts }
 import ./fees { Application, Office, Pages, quote }
@@ -111,4 +112,36 @@ test "the ranges stand for just the numbers that they were given" (is_listed: Li
   }
 
   expect read_back == numbers
+}
+
+const replaced_lamp = """
+  Claim  Becomes  Change     Refers to
+      1        1  kept       -
+      2        -  cancelled  -
+      3        2  reworded   1
+      4        3  kept       2
+      5        4  kept       -
+      6        5  reworded   -
+      7        6  kept       -
+   1000        7  new        1, 3-4, 6
+
+  Total before  2,400.00
+  Costs more      600.00
+
+  """
+
+test "an amendment's references are listed in order, once each, in final numbers" {
+  amendment = Amendment {
+    cancel: [2],
+    claims: [Claim { number: 6 }, Claim { number: 1000, refers_to: [7, 4, 1, 5, 4] }],
+    renumber: true,
+  }
+
+  expect amendment_report(amend(quote(sample_office(), lamp()), amendment)) == replaced_lamp
+}
+
+test "with no claims, an amendment's table has only its heading" {
+  original = quote(sample_office(), Application { ..lamp(), claims: [] })
+  expect amendment_report(amend(original, Amendment { is_paid: true }))
+    == "Claim  Becomes  Change  Refers to\n\nTotal before  700.00\nDue now         0.00\n"
 }
