@@ -2,12 +2,13 @@
 
 pub module
 
+import json { Json }
 import ./claims { Claim, Refusal }
 import ./fees { Application, Bill, Pages, Quote }
 import ./money { Money }
 import ./revisions { Conflict, Outcome, claims_left, renumbered, revise }
 
-pub data Amendment {
+pub data Amendment is Json {
   cancel: List<Int> = [],
   claims: List<Claim> = [],  // Each replaces the claim with its number, or else is new.
   pages: PageChanges = PageChanges {},
@@ -22,6 +23,8 @@ pub data PageChanges {
   abstract: Size? = none,
   drawings: Size? = none,
 }
+
+pub PageChanges is Json { null_is_none = false }
 
 fn PageChanges.applied_to(self, pages: Pages) -> Pages {
   Pages {

@@ -1,6 +1,7 @@
-// claim-fees [--savings] OFFICE APPLICATION
+// claim-fees [--savings] [--amend FILE] OFFICE APPLICATION
 //
-// Reads an office's rules and an application, both in JSON, and prints the bill.
+// Reads an office's rules and an application, both in JSON, and prints the bill. With an
+// amendment, the bill is for the amended application.
 
 must only panic explicitly
 
@@ -8,6 +9,7 @@ import cli
 import io
 import json { Json }
 import system
+import ./amendments { Amendment, amend }
 import ./fees { Application, Office }
 import ./report
 
@@ -16,9 +18,12 @@ data Options {
   office: cli.File,       // the office's counting method and prices, in JSON
   application: cli.File,  // the claims, pages and applicants, in JSON
   savings: Bool,          // also show what dropping each claim and its dependents would save
+  amend: cli.File?,       // price an amendment to the application, in JSON
 }
 
-Options is cli.Cli { office as "OFFICE", application as "APPLICATION" }
+Options is cli.Cli {
+  office as "OFFICE", application as "APPLICATION", amend as "--amend FILE"
+}
 
 // The ways that a run can fail. Each one holds the message for the user.
 type Failure = refused(Text) | bad_input(Text) | write_failed(Text)
@@ -45,9 +50,17 @@ fn run(options: Options) {
 
   office = read_json<Office>(options.office)
   application = read_json<Application>(options.application)
-  quote = fees.quote(office, application) catch refusal { fail Failure.refused("{refusal}") }
+  amendment = options.amend.map(file => read_json<Amendment>(file))
+  var quote = fees.quote(office, application) catch refusal { fail Failure.refused("{refusal}") }
 
-  var output = report.bill_report(quote)
+  var changes = ""
+  if amendment is some(edits) {
+    amended = amend(quote, edits) catch refusal { fail Failure.refused("{refusal}") }
+    changes = "\n" + report.amendment_report(amended)
+    quote = amended.quote
+  }
+
+  var output = report.bill_report(quote) + changes
   if options.savings { output += "\n" + report.savings_report(quote) }
   io.with_stdout(print => print(output)) catch e {
     fail Failure.write_failed("the output is incomplete: {e}")

@@ -3,6 +3,7 @@ import server/scenarios { CommandResult, run_command, start_command, write_file 
 
 const office: Str = embed "../examples/office.json"
 const lamp: Str = embed "../examples/lamp.json"
+const lamp_amendment: Str = embed "../examples/amendment.json"
 
 const lamp_bill = """
   Claims                            7
@@ -192,5 +193,275 @@ test "a reader that goes away ends the command with 141" with scenarios {
     process = start_command("office lamp")
     process.close_output()
     expect process.wait_for_exit(1m) == 141
+  })
+}
+
+fn amend_lamp(amendment: Str) -> CommandResult {
+  write_file("amendment", amendment)
+  run_command("--amend amendment office lamp")
+}
+
+const lamp_struck = """
+  Claims                          6
+  Independent claims              3
+  Claims with alternatives        0
+  Chargeable claims               6
+  Pages                         101
+
+  Filing fee                 300.00
+  Excess claims              100.00
+  Excess independent claims  500.00
+  Alternatives fee             0.00
+  Size fee                   400.00
+  Late fee                   280.00
+  Less discount (60%)        948.00
+  Total                      632.00
+
+  Claim  Becomes  Change     Refers to
+      1        1  kept       -
+      2        -  cancelled  -
+      3        3  reworded   1
+      4        4  kept       3
+      5        5  kept       -
+      6        6  kept       5
+      7        7  kept       -
+
+  Total before  1,116.00
+  Saves           484.00
+
+  """
+
+test "--amend strikes a cancelled claim from the others' alternatives" with scenarios {
+  with_examples(() => {
+    expect amend_lamp(`{"cancel": [2]}`) == CommandResult { stdout: lamp_struck }
+  })
+}
+
+const lamp_extended = """
+  Claims                            8
+  Independent claims                4
+  Claims with alternatives          2
+  Chargeable claims                12
+  Pages                           151
+
+  Filing fee                   300.00
+  Excess claims                700.00
+  Excess independent claims  1,000.00
+  Alternatives fee             800.00
+  Size fee                     800.00
+  Late fee                     510.00
+  Less discount (60%)        2,466.00
+  Total                      1,644.00
+
+  Claim  Becomes  Change     Refers to
+      1        1  kept       -
+      2        2  kept       1
+      3        3  kept       1-2
+      4        4  kept       3
+      5        -  cancelled  -
+      6        6  reworded   -
+      7        7  kept       -
+      8        8  new        -
+     10       10  new        6-8
+
+  Total before  1,116.00
+  Costs more      528.00
+
+  """
+
+test "--amend replaces and adds claims, and changes the pages" with scenarios {
+  with_examples(() => {
+    expect amend_lamp(lamp_amendment) == CommandResult { stdout: lamp_extended }
+  })
+}
+
+const lamp_paid = """
+  Claims                            5
+  Independent claims                4
+  Claims with alternatives          0
+  Chargeable claims                 5
+  Pages                           151
+
+  Filing fee                   300.00
+  Excess claims                  0.00
+  Excess independent claims  1,000.00
+  Alternatives fee               0.00
+  Size fee                     800.00
+  Late fee                     360.00
+  Less discount (60%)        1,476.00
+  Total                        984.00
+
+  Claim  Becomes  Change     Refers to
+      1        1  kept       -
+      2        -  cancelled  -
+      3        3  reworded   1
+      4        -  cancelled  -
+      5        5  kept       -
+      6        -  cancelled  -
+      7        7  kept       -
+      8        8  new        -
+
+  Total before  1,116.00
+  Due now         360.00
+
+  """
+
+test "--amend says what's due once the bill is paid, even if the total falls" with scenarios {
+  with_examples(() => {
+    expect amend_lamp(
+      `{"cancel": [2, 4, 6], "claims": [{"number": 8}], "pages": {"description": 140}, "is_paid": true}`
+    ) == CommandResult { stdout: lamp_paid }
+  })
+}
+
+const paths_office = """
+  \{"method": "every_path", "filing": 300, "excess_claims": [\{"above": 2, "price": 100}],
+   "alternatives": 50}
+  """
+
+const with_gaps = """
+  \{"claims": [\{"number": 1}, \{"number": 2, "refers_to": [1]}, \{"number": 3, "refers_to": [2]},
+    \{"number": 4, "refers_to": [1, 3]}, \{"number": 6, "refers_to": [2, 3]},
+    \{"number": 7, "refers_to": [1, 4, 6]}, \{"number": 9, "refers_to": [7]}],
+   "pages": \{"description": 20}, "applicants": ["large"]}
+  """
+
+fn amend_with_gaps(amendment: Str, flags: Str = "") -> CommandResult {
+  write_file("office", paths_office)
+  write_file("application", with_gaps)
+  write_file("amendment", amendment)
+  run_command("{flags} --amend amendment office application")
+}
+
+const gaps_renumbered = """
+  Claims                          4
+  Independent claims              1
+  Claims with alternatives        1
+  Chargeable claims               6
+  Pages                          20
+
+  Filing fee                 300.00
+  Excess claims              400.00
+  Excess independent claims    0.00
+  Alternatives fee            50.00
+  Size fee                     0.00
+  Late fee                     0.00
+  Less discount (0%)           0.00
+  Total                      750.00
+
+  Claim  Becomes  Change     Refers to
+      1        1  kept       -
+      2        -  cancelled  -
+      3        -  fallen     -
+      4        2  reworded   1
+      6        -  fallen     -
+      7        3  reworded   1-2
+      9        4  kept       3
+
+  Total before  1,850.00
+  Saves         1,100.00
+
+  Claim  Counts as   Saves  By dropping
+      1          1  450.00  1-4
+      2          1  450.00  2-4
+      3          2  450.00  3-4
+      4          2  200.00  4
+
+  """
+
+test "--savings is for the amended application, in final numbers" with scenarios {
+  with_examples(() => {
+    expect amend_with_gaps(`{"cancel": [2, 2], "renumber": true}`, "--savings")
+      == CommandResult { stdout: gaps_renumbered }
+  })
+}
+
+const gaps_unchanged = """
+  Claims                            7
+  Independent claims                1
+  Claims with alternatives          3
+  Chargeable claims                17
+  Pages                            20
+
+  Filing fee                   300.00
+  Excess claims              1,500.00
+  Excess independent claims      0.00
+  Alternatives fee              50.00
+  Size fee                       0.00
+  Late fee                       0.00
+  Less discount (0%)             0.00
+  Total                      1,850.00
+
+  Claim  Becomes  Change  Refers to
+      1        1  kept    -
+      2        2  kept    1
+      3        3  kept    2
+      4        4  kept    1, 3
+      6        6  kept    2-3
+      7        7  kept    1, 4, 6
+      9        9  kept    7
+
+  Total before  1,850.00
+  Saves             0.00
+
+  """
+
+test "every field of an amendment is optional" with scenarios {
+  with_examples(() => {
+    expect amend_with_gaps("\{}") == CommandResult { stdout: gaps_unchanged }
+  })
+}
+
+test "a refused amendment exits with 1, and names the claim at fault" with scenarios {
+  with_examples(() => {
+    (amendment, message) = each(
+      (
+        `{"cancel": [2], "claims": [{"number": 7, "refers_to": [1, 3]}], "renumber": true}`,
+        "claim 7 refers to claim 3, which is missing",
+      ),
+      (
+        `{"claims": [{"number": 5, "refers_to": [1]}]}`,
+        "claim 5 is new, so its number must be above all of the application's",
+      ),
+      (`{"cancel": [8]}`, "claim 8 is cancelled, but isn't in the application"),
+      (`{"cancel": [0]}`, "claim 0 is cancelled, but isn't in the application"),
+      (`{"cancel": [9], "claims": [{"number": 9}]}`, "claim 9 is both cancelled and replaced"),
+      (`{"claims": [{"number": 4}, {"number": 2}]}`, "claim 2 is listed twice or out of order"),
+    )
+
+    expect amend_with_gaps(amendment, each("", "--savings")) == failure(1, message)
+  })
+}
+
+test "a refused application can't be amended, even to cancel the claim at fault" with scenarios {
+  with_examples(() => {
+    write_file("lamp", lamp.replace("[5]", "[6]"))
+    expect amend_lamp(`{"cancel": [6]}`) == failure(1, "claim 6 refers to itself")
+  })
+}
+
+test "an amendment that can't be read exits with 2, even if the application is refused"
+    with scenarios {
+  with_examples(() => {
+    write_file("lamp", lamp.replace("[5]", each("[5]", "[6]")))
+    expect run_command("--amend x office lamp") == failure(2, `"x": no such file or folder`)
+
+    result = amend_lamp(
+      each(
+        "",
+        "[]",
+        `{"cancel": 2}`,
+        `{"cancel": null}`,
+        `{"cancelled": [2]}`,
+        `{"is_late": false}`,
+        `{"claims": [{"number": 0}]}`,
+        `{"claims": [{"number": 8, "refers": [1]}]}`,
+        `{"pages": {"drawing": 1}}`,
+        `{"pages": {"drawings": -1}}`,
+        `{"pages": {"drawings": null}}`,
+      )
+    )
+    expect result.exit_code == 2 and result.stdout == ""
+    expect result.stderr.starts_with("claim-fees: amendment: ")
   })
 }
