@@ -39,3 +39,26 @@ application 1000 1000 > dense.json
 "$PROGRAM" --savings office.json dense.json > out
 expect_line "Total $(power_of_two 999).00"
 expect_line "1000 $(power_of_two 998) $(power_of_two 998).00 1000"
+
+# Cancelling every other claim leaves each of the rest with one of its two alternatives.
+application 1000000 2 > ladder.json
+echo "{\"cancel\": [$(seq -s , 2 2 1000000)], \"renumber\": true}" > amendment.json
+sed 's/every_path/each_once/' office.json > each_once.json
+"$PROGRAM" --amend amendment.json each_once.json ladder.json > out
+expect_line '999999 500000 reworded 499999'
+expect_line 'Saves 500000.00'
+
+# The whole of a long chain falls with its first claim.
+application 1000000 1 > chain.json
+echo '{"cancel": [1]}' > amendment.json
+"$PROGRAM" --amend amendment.json office.json chain.json > out
+expect_line '1000000 - fallen -'
+expect_line 'Total 0.00'
+
+# Every claim of a chain is replaced, and as many again are added.
+application 500 1 > chain.json
+sed 's/"applicants": \["large"\]/"is_paid": true/' dense.json > amendment.json
+"$PROGRAM" --savings --amend amendment.json office.json chain.json > out
+expect_line '500 500 reworded 1-499'
+expect_line '1000 1000 new 1-999'
+expect_line "Due now $(python3 -c 'print(2 ** 999 - 500)').00"
