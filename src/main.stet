@@ -37,16 +37,38 @@ fn read_json<T: Json + Owned>(file: cli.File) -> T {
 fn run(options: Options) {
   // Nothing is printed without a quote, and neither a refusal nor lost output goes unreported.
   claim before io.with_stdout(_) { fees.quote returned _ }
+  claim before io.with_stdout(_) { options.amend is none or amend returned _ }
   claim never uses Stdout except [io.with_stdout]
   claim succeeds == io.with_stdout returned _
-  claim (fails Failure.refused(_)) == fees.quote failed
+  claim (fails Failure.refused(_)) == (fees.quote failed or amend failed)
   claim (fails Failure.write_failed(_)) == io.with_stdout failed
 
-  // The quote is for just what was read from the two files.
+  // The quote is for just what was read from the two files. The only other one is `amend`'s.
+  claim fees.quote.calls.size <= if options.amend is none { 1 } else { 2 }
   claim before fees.quote(rules, filed) {
-    read_json<Office>(options.office) returned rules
-      and read_json<Application>(options.application) returned filed
+    fees.quote returned _
+      or (read_json<Office>(options.office) returned rules
+        and read_json<Application>(options.application) returned filed)
   }
+
+  // It's amended only when that's asked for, and by just what was read from the third file.
+  claim before amend(original, edits) {
+    fees.quote.calls.size == 1
+      and fees.quote returned original
+      and options.amend is some(file)
+      and read_json<Amendment>(file) returned edits
+  }
+
+  // The bill and the savings are for the amended application, if there is one.
+  claim before report.bill_report(shown) {
+    if options.amend is none {
+      fees.quote returned shown
+    } else {
+      last amend returned amended and shown == amended.quote
+    }
+  }
+
+  claim before report.savings_report(shown) { report.bill_report(shown) called }
 
   office = read_json<Office>(options.office)
   application = read_json<Application>(options.application)
