@@ -40,7 +40,7 @@ pub type ClaimSet {
     every parent in @parents[at] { parent < at }
   }
 
-spec fn is_in_order(claims: [Claim]) -> Bool {
+pub spec fn is_in_order(claims: [Claim]) -> Bool {
   every at in 1..claims.size { claims[at - 1].number < claims[at].number }
 }
 
