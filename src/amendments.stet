@@ -3,10 +3,13 @@
 pub module
 
 import json { Json }
-import ./claims { Claim, Refusal }
+import ./claims { Claim, Refusal, is_first_fault, is_in_order, is_sound }
 import ./fees { Application, Bill, Pages, Quote }
-import ./money { Money }
-import ./revisions { Conflict, Outcome, claims_left, renumbered, revise }
+import ./money { Money, percent_of }
+import ./revisions {
+  Conflict, Outcome, claims_left, do_edits_fit, is_renumbering, is_revision, listed, renumbered,
+  revise,
+}
 
 pub data Amendment is Json {
   cancel: List<Int> = [],
@@ -26,6 +29,13 @@ pub data PageChanges {
 
 pub PageChanges is Json { null_is_none = false }
 
+pub spec fn PageChanges.are_applied(self, before: Pages, after: Pages) -> Bool {
+  after.description == (@description else before.description)
+    and after.claims == (@claims else before.claims)
+    and after.abstract == (@abstract else before.abstract)
+    and after.drawings == (@drawings else before.drawings)
+}
+
 fn PageChanges.applied_to(self, pages: Pages) -> Pages {
   Pages {
     description: @description else pages.description,
@@ -40,6 +50,24 @@ pub type Difference =
   | saves(Money)    // This is 0 if the total is the same.
   | due_now(Money)  // This replaces the others once the bill has been paid.
 
+// Whether this is the difference to show between two bills.
+pub spec fn Difference.is_between(self, before: Bill, after: Bill, is_paid: Bool) -> Bool {
+  rise = after.total.value() - before.total.value()
+  match self {
+    :costs_more(amount) => not is_paid and rise > 0 and amount.value() == rise
+    :saves(amount) => not is_paid and amount.value() == -rise
+    :due_now(amount) => is_paid and amount.value() == cents_due(before, after)
+  }
+}
+
+pub spec fn cents_due(paid: Bill, after: Bill) -> Int {
+  rises = max(after.excess_claims.value() - paid.excess_claims.value(), 0)
+    + max(after.excess_independent.value() - paid.excess_independent.value(), 0)
+    + max(after.alternatives.value() - paid.alternatives.value(), 0)
+    + max(after.size.value() - paid.size.value(), 0)
+  rises - percent_of(rises, paid.discount_rate)
+}
+
 pub data Amended {
   quote: Quote,             // for the amended application, in final numbers
   outcomes: List<Outcome>,  // for every claim, old or new, in order
@@ -48,6 +76,34 @@ pub data Amended {
 }
 
 pub fn amend(original: Quote, amendment: Amendment) -> Amended fails Refusal | Conflict {
+  spec claims = original.application.claims
+
+  // The outcomes follow the rules, and then are renumbered only if that's asked for.
+  claim if succeeds {
+    revised = revise(claims, amendment.cancel, amendment.claims)
+    is_revision(revised, claims, amendment.cancel, amendment.claims)
+      and if amendment.renumber {
+        is_renumbering(result.outcomes, revised)
+      } else {
+        result.outcomes == revised
+      }
+  }
+
+  // The quote is for just the claims that are listed, with the amended pages and all else the same.
+  claim if succeeds {
+    after = result.quote.application
+    result.quote.office == original.office
+      and after.claims == listed(result.outcomes)
+      and amendment.pages.are_applied(original.application.pages, after.pages)
+      and after.applicants == original.application.applicants
+      and after.is_late == original.application.is_late
+  }
+
+  claim if succeeds {
+    result.total_before == original.bill.total
+      and result.difference.is_between(original.bill, result.quote.bill, amendment.is_paid)
+  }
+
   application = original.application
   var outcomes = revise(application.claims, amendment.cancel, amendment.claims)
   if amendment.renumber { outcomes = renumbered(outcomes) }
@@ -72,9 +128,11 @@ fn change_in_total(before: Bill, after: Bill) -> Difference {
 
 // Offices refund nothing, so a fall in one fee offsets no rise in another. No late fee is added.
 fn amount_due(paid: Bill, after: Bill) -> Money {
+  claim result.value() == cents_due(paid, after)
+
   rises = after.excess_claims.excess_over(paid.excess_claims)
     .plus(after.excess_independent.excess_over(paid.excess_independent))
     .plus(after.alternatives.excess_over(paid.alternatives))
     .plus(after.size.excess_over(paid.size))
-  rises.minus(rises.percent(after.discount_rate))
+  rises.minus(rises.percent(paid.discount_rate))
 }

@@ -2,7 +2,7 @@
 
 pub module
 
-import ./claims { Claim, ClaimNumber, ClaimSet, Refusal, is_first_fault, is_in_order }
+import ./claims { Claim, ClaimNumber, ClaimSet, Refusal, is_first_fault, is_in_order, is_sound }
 
 pub type Change =
   | cancelled
@@ -257,19 +257,82 @@ fn staying(before: Claim, after: Claim) -> Outcome {
   Outcome { number: before.number, change: if is_same { :kept } else { :reworded }, becomes: after }
 }
 
-// The claims to file.
-pub fn claims_left(outcomes: [Outcome]) -> List<Claim> {
+// The claims that `outcomes` lists as staying.
+pub spec fn listed(outcomes: [Outcome]) -> [Claim] {
   outcomes.filter_map(outcome => outcome.becomes)
+}
+
+internal fn claims_left(outcomes: [Outcome]) -> List<Claim> {
+  claim result == listed(outcomes)
+
+  outcomes.filter_map(outcome => outcome.becomes)
+}
+
+// Whether `after` is `before` with the numbers 1, 2, 3 and so on, and each reference still to the
+// same claim.
+pub spec fn is_renumbered(after: [Claim], before: [Claim]) -> Bool {
+  after.size == before.size and every at in 0..after.size {
+    after[at].number == at + 1
+      and do_references_follow(after[at].refers_to, before[at].refers_to, before)
+  }
+}
+
+spec fn do_references_follow(now: [Int], was: [Int], before: [Claim]) -> Bool {
+  now.size == was.size and every i in 0..now.size {
+    1 <= now[i] <= before.size and before[now[i] - 1].number == was[i]
+  }
+}
+
+// Whether `after` differs from `before` only in that the claims that stay are renumbered.
+pub spec fn is_renumbering(after: [Outcome], before: [Outcome]) -> Bool {
+  after.size == before.size
+    and (every at in 0..after.size {
+      after[at].number == before[at].number
+        and after[at].change == before[at].change
+        and (after[at].becomes is none) == (before[at].becomes is none)
+    })
+    and is_renumbered(listed(after), listed(before))
 }
 
 // Makes the claims that are left 1, 2, 3 and so on. They're checked first, so that a refusal names
 // the numbers that the attorney wrote.
 internal fn renumbered(outcomes: [Outcome]) -> List<Outcome> fails Refusal {
+  claim succeeds == is_sound(listed(outcomes))
+  claim if succeeds { is_renumbering(result, outcomes) }
+  claim if fails refusal { is_first_fault(refusal, listed(outcomes)) }
+
   left = ClaimSet(claims_left(outcomes))
-  outcomes.map(outcome => Outcome {
+  moved = outcomes.map(outcome => Outcome {
     ..outcome,
     becomes: outcome.becomes.map(each => with_final_numbers(each, left)),
   })
+
+  proof listed_in_step(moved, outcomes, (now, was) => is_moved(now, was, listed(outcomes)))
+  moved
+}
+
+spec fn is_moved(now: Claim, was: Claim, before: [Claim]) -> Bool {
+  1 <= now.number <= before.size
+    and before[now.number - 1].number == was.number
+    and do_references_follow(now.refers_to, was.refers_to, before)
+}
+
+// What's true of each claim that stays, outcome by outcome, is true of the two lists item by item.
+proof fn listed_in_step(after: [Outcome], before: [Outcome], agree: fn(Claim, Claim) -> Bool) {
+  require after.size == before.size
+  require every at in 0..after.size {
+    match before[at].becomes {
+      some(was) => after[at].becomes is some(now) and agree(now, was)
+      none => after[at].becomes is none
+    }
+  }
+
+  claim listed(after).size == listed(before).size
+  claim every at in 0..listed(after).size { agree(listed(after)[at], listed(before)[at]) }
+
+  if after.size > 0 {
+    listed_in_step(after[..after.size - 1], before[..after.size - 1], agree)
+  }
 }
 
 fn with_final_numbers(written: Claim, left: ClaimSet) -> Claim {
@@ -280,6 +343,8 @@ fn with_final_numbers(written: Claim, left: ClaimSet) -> Claim {
 }
 
 fn final_number(number: Int, left: ClaimSet) -> ClaimNumber {
+  claim result <= left.numbers.size and left.numbers[result - 1] == number
+
   at = left.position(number) else panic("the claims left refer only to one another")
   at + 1
 }
