@@ -78,6 +78,24 @@ pub data Amended {
 pub fn amend(original: Quote, amendment: Amendment) -> Amended fails Refusal | Conflict {
   spec claims = original.application.claims
 
+  // It's refused just when an edit doesn't fit, or the amended application would be refused.
+  claim succeeds
+    == (do_edits_fit(claims, amendment.cancel, amendment.claims)
+      and is_sound(listed(revise(claims, amendment.cancel, amendment.claims))))
+
+  // A refusal is true, and is in the numbers from before any renumbering.
+  claim if fails Conflict(conflict) {
+    conflict.is_true_of(claims, amendment.cancel, amendment.claims)
+  }
+
+  claim if fails Refusal(refusal) {
+    if is_in_order(amendment.claims) {
+      is_first_fault(refusal, listed(revise(claims, amendment.cancel, amendment.claims)))
+    } else {
+      is_first_fault(refusal, amendment.claims)
+    }
+  }
+
   // The outcomes follow the rules, and then are renumbered only if that's asked for.
   claim if succeeds {
     revised = revise(claims, amendment.cancel, amendment.claims)

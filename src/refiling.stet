@@ -233,7 +233,7 @@ proof fn count_of_kept(is_kept: [Bool], part: [Bool], whole: [Bool]) {
   }
 }
 
-proof fn same_bill(
+internal proof fn same_bill(
   office: Office,
   before: Application,
   after: Application,

@@ -298,7 +298,10 @@ pub spec fn is_renumbering(after: [Outcome], before: [Outcome]) -> Bool {
 // the numbers that the attorney wrote.
 internal fn renumbered(outcomes: [Outcome]) -> List<Outcome> fails Refusal {
   claim succeeds == is_sound(listed(outcomes))
-  claim if succeeds { is_renumbering(result, outcomes) }
+  claim if succeeds {
+    is_renumbering(result, outcomes) and is_sound(listed(result))
+  }
+
   claim if fails refusal { is_first_fault(refusal, listed(outcomes)) }
 
   left = ClaimSet(claims_left(outcomes))
@@ -308,7 +311,21 @@ internal fn renumbered(outcomes: [Outcome]) -> List<Outcome> fails Refusal {
   })
 
   proof listed_in_step(moved, outcomes, (now, was) => is_moved(now, was, listed(outcomes)))
+  proof renumbered_claims_are_sound(listed(moved), listed(outcomes))
   moved
+}
+
+proof fn renumbered_claims_are_sound(after: [Claim], before: [Claim]) {
+  require is_sound(before), is_renumbered(after, before)
+  claim is_sound(after)
+
+  prove every j in 0..before.size {
+    every i in 0..j { before[i].number < before[j].number }
+  }
+
+  prove every at in 0..after.size {
+    every target in after[at].refers_to { 1 <= target <= at and after[target - 1].number == target }
+  }
 }
 
 spec fn is_moved(now: Claim, was: Claim, before: [Claim]) -> Bool {
