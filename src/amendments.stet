@@ -4,6 +4,7 @@ pub module
 
 import json { Json }
 import ./claims { Claim, Refusal, is_first_fault, is_in_order, is_sound }
+import ./discounts { Rate }
 import ./fees { Application, Bill, Pages, Quote }
 import ./money { Money, percent_of }
 import ./revisions {
@@ -61,11 +62,14 @@ pub spec fn Difference.is_between(self, before: Bill, after: Bill, is_paid: Bool
 }
 
 pub spec fn cents_due(paid: Bill, after: Bill) -> Int {
-  rises = max(after.excess_claims.value() - paid.excess_claims.value(), 0)
+  fee_rises(paid, after) - percent_of(fee_rises(paid, after), paid.discount_rate)
+}
+
+spec fn fee_rises(paid: Bill, after: Bill) -> Int {
+  max(after.excess_claims.value() - paid.excess_claims.value(), 0)
     + max(after.excess_independent.value() - paid.excess_independent.value(), 0)
     + max(after.alternatives.value() - paid.alternatives.value(), 0)
     + max(after.size.value() - paid.size.value(), 0)
-  rises - percent_of(rises, paid.discount_rate)
 }
 
 pub data Amended {
@@ -122,6 +126,11 @@ pub fn amend(original: Quote, amendment: Amendment) -> Amended fails Refusal | C
       and result.difference.is_between(original.bill, result.quote.bill, amendment.is_paid)
   }
 
+  // Amending a paid application never costs more than filing the amended one afresh.
+  claim if succeeds and result.difference is :due_now(due) {
+    due.value() <= result.quote.bill.total.value()
+  }
+
   application = original.application
   var outcomes = revise(application.claims, amendment.cancel, amendment.claims)
   if amendment.renumber { outcomes = renumbered(outcomes) }
@@ -130,6 +139,7 @@ pub fn amend(original: Quote, amendment: Amendment) -> Amended fails Refusal | C
   quote =
     fees.quote(original.office, Application { ..application, claims: claims_left(outcomes), pages })
 
+  proof due_is_within_total(original.bill, quote.bill)
   difference: Difference = if amendment.is_paid {
     :due_now(amount_due(original.bill, quote.bill))
   } else {
@@ -148,9 +158,34 @@ fn change_in_total(before: Bill, after: Bill) -> Difference {
 fn amount_due(paid: Bill, after: Bill) -> Money {
   claim result.value() == cents_due(paid, after)
 
+  // Nothing is due if no fee rose.
+  claim if after.excess_claims.value() <= paid.excess_claims.value()
+      and after.excess_independent.value() <= paid.excess_independent.value()
+      and after.alternatives.value() <= paid.alternatives.value()
+      and after.size.value() <= paid.size.value() {
+    result.value() == 0
+  }
+
   rises = after.excess_claims.excess_over(paid.excess_claims)
     .plus(after.excess_independent.excess_over(paid.excess_independent))
     .plus(after.alternatives.excess_over(paid.alternatives))
     .plus(after.size.excess_over(paid.size))
   rises.minus(rises.percent(paid.discount_rate))
+}
+
+proof fn due_is_within_total(paid: Bill, after: Bill) {
+  spec fees = after.on_time() + after.late.value()
+
+  require after.discount_rate == paid.discount_rate
+  require after.total.value() == fees - percent_of(fees, after.discount_rate)
+
+  claim cents_due(paid, after) <= after.total.value()
+
+  less_costs_no_more(fee_rises(paid, after), fees, paid.discount_rate)
+}
+
+// The discount's rounding never makes a smaller sum cost more.
+proof fn less_costs_no_more(less: Int, more: Int, rate: Rate) {
+  require 0 <= less <= more
+  claim less - percent_of(less, rate) <= more - percent_of(more, rate)
 }

@@ -268,6 +268,68 @@ internal fn claims_left(outcomes: [Outcome]) -> List<Claim> {
   outcomes.filter_map(outcome => outcome.becomes)
 }
 
+// Striking references never leaves a claim that would be refused, so only a given one can be.
+pub proof fn only_given_claims_can_be_unsound(
+  outcomes: [Outcome],
+  claims: [Claim],
+  cancel: [Int],
+  given: [Claim],
+) {
+  require is_sound(claims), is_revision(outcomes, claims, cancel, given)
+  claim is_in_order(listed(outcomes))
+  claim every each in listed(outcomes) {
+    given.has(each) or every target in each.refers_to {
+      target < each.number and has_number(listed(outcomes), target)
+    }
+  }
+
+  prove every j in 0..claims.size {
+    every i in 0..j { claims[i].number < claims[j].number }
+  }
+
+  prove every at in 0..claims.size { outcomes[at].number == claims[at].number }
+  prove every at in 1..outcomes.size { outcomes[at - 1].number < outcomes[at].number }
+  prove every outcome in outcomes {
+    if outcome.becomes is some(now) { now.number == outcome.number }
+  }
+
+  listed_in_order(outcomes)
+
+  prove every at in 0..claims.size {
+    if outcomes[at].becomes is some(now) and not given.has(now) {
+      every target in now.refers_to {
+        any earlier in 0..at {
+          outcomes[earlier].becomes is some(parent) and parent.number == target
+        }
+      }
+    }
+  }
+
+  prove every outcome in outcomes {
+    if outcome.becomes is some(now) { has_number(listed(outcomes), now.number) }
+  }
+
+  prove every at in 0..outcomes.size {
+    if outcomes[at].becomes is some(now) and not given.has(now) {
+      at < claims.size and every target in now.refers_to {
+        target < now.number and has_number(listed(outcomes), target)
+      }
+    }
+  }
+}
+
+proof fn listed_in_order(outcomes: [Outcome]) {
+  require every at in 1..outcomes.size { outcomes[at - 1].number < outcomes[at].number }
+  require every outcome in outcomes {
+    if outcome.becomes is some(now) { now.number == outcome.number }
+  }
+
+  claim is_in_order(listed(outcomes))
+  claim every each in listed(outcomes) { each.number <= outcomes[outcomes.size - 1].number }
+
+  if outcomes.size > 0 { listed_in_order(outcomes[..outcomes.size - 1]) }
+}
+
 // Whether `after` is `before` with the numbers 1, 2, 3 and so on, and each reference still to the
 // same claim.
 pub spec fn is_renumbered(after: [Claim], before: [Claim]) -> Bool {
