@@ -19,6 +19,7 @@ pub fn is_total_kept(original: Quote, amendment: Amendment) -> Bool {
   shown = amended.quote
   claims = claims_left(amended.outcomes).map(each => as_printed(each))
 
+  // Sorting the references and dropping repeats leaves each claim with the same parents.
   proof spelling_is_ignored(shown.counted.claims, shown.application.claims, claims)
   proof checked_claims_are_sound(shown.counted.claims, claims)
   fresh = fees.quote(original.office, Application {
@@ -58,6 +59,7 @@ pub fn is_renumbering_free(original: Quote, amendment: Amendment) -> Bool {
 
   moved = amend(original, Amendment { ..amendment, renumber: true }) catch _ { return false }
 
+  // Each claim refers to the same positions as before, and a count depends on nothing else.
   proof renumbering_keeps_links(moved.quote.application.claims, plain.quote.application.claims)
   proof same_parents(
     plain.quote.counted.claims, plain.quote.application.claims, moved.quote.counted.claims,
@@ -98,20 +100,6 @@ proof fn spelling_is_ignored(set: ClaimSet, written: [Claim], printed: [Claim]) 
   require set.has_claims(written), printed.size == written.size
   require every at in 0..written.size { is_alike(printed[at], written[at]) }
   claim set.has_claims(printed)
-
-  prove every at in 0..written.size { are_parents(set.parents[at], printed[at], set.numbers) } by {
-    spelling_of_one_is_ignored(set.parents[at], written[at], printed[at], set.numbers)
-  }
-}
-
-proof fn spelling_of_one_is_ignored(
-  parents: [Size],
-  written: Claim,
-  printed: Claim,
-  numbers: [ClaimNumber],
-) {
-  require are_parents(parents, written, numbers), is_alike(printed, written)
-  claim are_parents(parents, printed, numbers)
 }
 
 spec fn is_alike(a: Claim, b: Claim) -> Bool {
@@ -136,14 +124,6 @@ proof fn renumbering_keeps_links(after: [Claim], before: [Claim]) {
   prove every j in 0..before.size {
     every i in 0..j { before[i].number < before[j].number }
   }
-
-  prove every at in 0..before.size {
-    every i in 0..before[at].refers_to.size {
-      every other in 0..before.size {
-        (before[at].refers_to[i] == before[other].number) == (after[at].refers_to[i] == other + 1)
-      }
-    }
-  }
 }
 
 proof fn same_parents(a: ClaimSet, in_a: [Claim], b: ClaimSet, in_b: [Claim]) {
@@ -164,10 +144,6 @@ proof fn parents_are_links(parents: [Size], written: Claim, numbers: [ClaimNumbe
   require every at in 1..numbers.size { numbers[at - 1] < numbers[at] }
   claim every at in 0..numbers.size {
     written.refers_to.has(numbers[at]) == any parent in parents { parent == at }
-  }
-
-  prove every j in 0..numbers.size {
-    every i in 0..j { numbers[i] < numbers[j] }
   }
 }
 

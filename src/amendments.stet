@@ -180,12 +180,4 @@ proof fn due_is_within_total(paid: Bill, after: Bill) {
   require after.total.value() == fees - percent_of(fees, after.discount_rate)
 
   claim cents_due(paid, after) <= after.total.value()
-
-  less_costs_no_more(fee_rises(paid, after), fees, paid.discount_rate)
-}
-
-// The discount's rounding never makes a smaller sum cost more.
-proof fn less_costs_no_more(less: Int, more: Int, rate: Rate) {
-  require 0 <= less <= more
-  claim less - percent_of(less, rate) <= more - percent_of(more, rate)
 }

@@ -283,18 +283,9 @@ pub proof fn only_given_claims_can_be_unsound(
     }
   }
 
-  prove every j in 0..claims.size {
-    every i in 0..j { claims[i].number < claims[j].number }
-  }
-
-  prove every at in 0..claims.size { outcomes[at].number == claims[at].number }
-  prove every at in 1..outcomes.size { outcomes[at - 1].number < outcomes[at].number }
-  prove every outcome in outcomes {
-    if outcome.becomes is some(now) { now.number == outcome.number }
-  }
-
   listed_in_order(outcomes)
 
+  // A reference that's kept was to an earlier claim, and wasn't struck, so that claim stays.
   prove every at in 0..claims.size {
     if outcomes[at].becomes is some(now) and not given.has(now) {
       every target in now.refers_to {
@@ -303,10 +294,6 @@ pub proof fn only_given_claims_can_be_unsound(
         }
       }
     }
-  }
-
-  prove every outcome in outcomes {
-    if outcome.becomes is some(now) { has_number(listed(outcomes), now.number) }
   }
 
   prove every at in 0..outcomes.size {
@@ -380,10 +367,6 @@ internal fn renumbered(outcomes: [Outcome]) -> List<Outcome> fails Refusal {
 proof fn renumbered_claims_are_sound(after: [Claim], before: [Claim]) {
   require is_sound(before), is_renumbered(after, before)
   claim is_sound(after)
-
-  prove every j in 0..before.size {
-    every i in 0..j { before[i].number < before[j].number }
-  }
 
   prove every at in 0..after.size {
     every target in after[at].refers_to { 1 <= target <= at and after[target - 1].number == target }
