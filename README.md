@@ -2,7 +2,7 @@
 
 A Stet library that works out patent filing fees from the way an application's claims refer to one
 another, its pages and its applicants. It also shows what dropping each claim and its dependents
-would save. A small command drives it.
+would save, and prices an amendment. A small command drives it.
 
 ## The command
 
@@ -17,9 +17,9 @@ This prints the counts and the bill, and `--savings` adds a row for each claim:
         3          2  528.00  3-4
         ...
 
-It exits with 1 if a claim is refused, 2 if an argument or a file is wrong, and 3 if the bill
-couldn't be written in full. If a pipe's reader goes away, it exits with 141, as other commands do.
-If the text of `--help` can't be written, it exits with 101.
+It exits with 1 if a claim or an amendment is refused, 2 if an argument or a file is wrong, and 3 if
+the bill couldn't be written in full. If a pipe's reader goes away, it exits with 141, as other
+commands do. If the text of `--help` can't be written, it exits with 101.
 
 The savings take time that grows with the number of claims times the number of claims and references.
 For 20,000 claims that's about 5 seconds, or 20 if each has 100 alternatives. The table is built in
@@ -63,11 +63,62 @@ An independent claim always counts as 1. Counts and fees have no upper limit.
   `direct_references` they can even lower the bill: if claim 4 counts as 3, a claim on "claim 4"
   counts as 3, but one on "claim 3 or 4" as 2.
 
+## Amendments
+
+    tmp/main --amend examples/amendment.json examples/office.json examples/lamp.json
+
+This prints the counts and the bill for the amended application, and then what changed:
+
+    Claim  Becomes  Change     Refers to
+        ...
+        5        -  cancelled  -
+        6        6  reworded   -
+        7        7  kept       -
+        8        8  new        -
+       10       10  new        6-8
+
+    Total before  1,116.00
+    Costs more      528.00
+
+If the total didn't rise, the last line is `Saves`. `Becomes` and `Refers to` are in final numbers,
+and so is the table that `--savings` adds for the amended application.
+
+Every field of **an amendment** ([example](examples/amendment.json)) is optional. Its claim numbers,
+and those in a refusal, are the ones before any renumbering.
+
+| Field | Meaning |
+|-|-|
+| `cancel` | The claims to cancel. A repeat counts once. |
+| `claims` | As in an application, in rising order. Each replaces the claim with its number, or else is new. |
+| `pages` | New counts for the kinds that it names. The others stay. |
+| `renumber` | If true, the claims left become 1, 2, 3 and so on, and their references follow. |
+| `is_paid` | Whether the application's bill has been paid. |
+
+A claim that goes is struck from the references of every claim that `claims` doesn't give. One that
+loses all its references has `fallen`, and goes too. An old claim that stays is `reworded` if it now
+refers to a different set of claims, and otherwise `kept`. This isn't how `--savings` drops claims:
+there a claim goes when any one of its alternatives does. Under `direct_references`, striking an
+alternative can raise the bill, if the one that's left counts as more.
+
+An amendment is refused if the application is, or if it:
+
+- cancels a claim that the application lacks, or that `claims` also gives;
+- adds a claim whose number isn't above all of the application's;
+- gives claims that would be refused in the amended application. A claim that goes is missing there.
+
+Offices refund nothing, so with `is_paid` the last line is `Due now`. That's the sum of the rises in
+the excess claims, excess independent claims, alternatives and size fees, less the discount on that
+sum. A fall in one fee offsets nothing, and no late fee is added. `--savings` still shows how far the
+amended bill would fall, which isn't a refund, or a fall in what's due.
+
+Amending a million claims takes about a second and 600 MB.
+
 ## The library
 
 From a file in src/:
 
 ```stet
+import ./amendments { Amendment }
 import ./claims { Claim }
 import ./fees { Application, Office, Pages }
 import ./savings
@@ -90,12 +141,22 @@ fn main() {
   if savings.saving(quote, 2) is some(saving) {
     Console.print("{saving.dropped} saves {saving.amount}")  // [2, 3] saves 200.00
   }
+
+  // This fails with a Refusal, or with a Conflict if a cancellation or a new number doesn't fit.
+  amended = amendments.amend(quote, Amendment { cancel: [2], renumber: true })
+  Console.print("{amended.quote.bill.total}")  // 300.00
+  for outcome in amended.outcomes {
+    Console.print("{outcome.number} {outcome.change.name}")  // 1 kept, 2 cancelled, 3 reworded
+  }
+
+  if amended.difference is :saves(amount) { Console.print("{amount}") }  // 200.00
 }
 ```
 
 To use it in another project, run `stet add DIR/src firm/fees` there, where DIR is this folder and
 `firm` is any scope that you like. The imports are then `firm/fees`, `firm/fees/claims`,
-`firm/fees/savings` and `firm/fees/scales`.
+`firm/fees/savings`, `firm/fees/scales` and `firm/fees/amendments`. `Outcome` and `Conflict` are in
+`firm/fees/revisions`.
 
 ## What's proved
 
@@ -119,23 +180,39 @@ rule out running out of memory, and they rely on the claims of Stet's own librar
 - If you drop them and ask for a new quote, with the same pages, applicants and lateness, it isn't
   refused. Each line of its bill is what the saving promised, and the total has fallen by just the
   amount that was shown (src/refiling.stet).
+- An amendment is refused exactly when one of the reasons above holds, and the refusal gives a true
+  one. Striking references never leaves a claim that would be refused.
+- A claim that you neither cancel nor replace goes just when it had references and all of them have
+  gone. Otherwise it keeps just the references that are left. Every claim, old or new, gets one
+  outcome, in order, with the right kind of change.
+- If you file the claims that those outcomes list, with the amended pages and the same applicants and
+  lateness, they aren't refused, and each line of their bill is the one that you were given
+  (src/amended_filing.stet). That the printed table matches the outcomes is only tested.
+- Renumbering gives 1, 2, 3 and so on, and each reference is still to the same claim. It never changes
+  a count, an amount or whether the amendment is refused.
+- What an amendment costs or saves is the difference between the two totals. What's due once you've
+  paid follows the rule above, is 0 if none of the four fees rose, and is never more than the amended
+  total.
 - An amount's text is its exact value, with commas and two decimal places. Which line it's printed on
   is only tested.
-- The command quotes for just the office and the application that it read.
-- Once its arguments are accepted, the command prints nothing but errors without a quote. It exits
-  with 1 if a claim is refused, 3 if writing the output fails, and 0 only if that succeeds. Any other
-  failure exits with 2. That the output holds the tables, in full, is only tested.
+- The command quotes for just the office and the application that it read, and amends by just the
+  amendment that it read. With `--amend`, the bill and the savings are made from the amended quote.
+- Once its arguments are accepted, the command prints nothing but errors without a quote, or if an
+  amendment is refused. It exits with 1 for a refusal, 3 if writing the output fails, and 0 only if
+  that succeeds. Any other failure exits with 2. That the output holds the tables, in full, is only
+  tested.
 - Whatever the command is given, no index in this project's code goes out of range.
 
 ## What's only tested
 
 - Reading the JSON: its defaults, the fields that it needs, and that an unknown one is an error.
-- The tables: which number goes on which line, the counts' digits, and the ranges of dropped claims.
+- The tables: which number goes on which line, the counts' digits, and the ranges of dropped claims
+  and of references.
 - The messages, the exit code for a wrong argument, and 141. That a failed write is noticed is tested
   on the built program.
 - That the formulas in the claims mean what this page says. A plain model, which walks every path and
-  prices each item by itself, checks the totals and savings of generated applications of up to nine
-  claims.
+  prices each item by itself, checks the totals, savings and amendments of generated applications of
+  up to nine claims.
 
 ## What's checked at run time
 
@@ -144,5 +221,6 @@ rule out running out of memory, and they rely on the claims of Stet's own librar
   a value wrongly panics, and doesn't get a Refusal.
 - That a position or a list that's passed to `left_without` or `tally_of` fits the claims. A caller of
   the library that gets this wrong panics.
-- Four things that the code assumes, and would panic on: that two divisors aren't zero, that a
-  subtraction doesn't go below zero, and that each of a quote's claims has a saving.
+- Six things that the code assumes, and would panic on: that two divisors aren't zero, that a
+  subtraction doesn't go below zero, that each of a quote's claims has a saving, and that the checked
+  references of an amended claim can be renumbered, and can be printed as claim numbers.
