@@ -17,6 +17,8 @@ None.
 8. A claim that I neither cancel nor replace goes just when it had references and all of them have
    gone. Otherwise it keeps just the references that are left.
 9. Renumbering never changes a count or an amount.
+10. With `claims_per_page`, my bill is just what it would be had I worked out the claims' pages myself
+    and written that count in.
 
 ## Other rules
 - An office's method and prices are input, and the caller says whether a filing is late.
@@ -33,12 +35,23 @@ None.
 - Amounts have two decimal places and no currency. The late percentage and the discount are each
   rounded once, to the nearest cent, with half a cent going up.
 - A saving drops a claim when any one of its alternatives goes, even in an amended application.
-- A saving leaves the page count as it is. Each is for one claim's drop alone, so they can't be added.
+- A saving leaves page counts that were written in as they are. With `claims_per_page`, it works out
+  the pages of the claims that are left, as rule 6 needs, so it can include a fall in the size fee.
+- Each saving is for one claim's drop alone, so they can't be added.
 - A field that the command doesn't know is an error.
+
+### Pages
+- With `claims_per_page`, the claims' pages are the number of claims divided by it, rounded up. Each
+  claim counts once, under any method, and a gap in the numbers takes no room.
+- `claims_per_page` is a whole number of at least 1, and is read as other counts are, so null, `3.0`
+  and a number from 2^63 up are malformed. So is a `pages` that gives both it and `claims`, even as 0.
 
 ### Amendments
 - An amendment cancels, replaces and adds claims, changes page counts and may renumber. Its numbers,
   and those in its refusals, are the ones before any renumbering. Applicants and lateness stay.
+- Its `pages` may give `claims` or `claims_per_page`, which replaces whichever the application had.
+  If it gives neither, the application's stays. An estimate is for the claims of the amended
+  application, so adding or cancelling claims can change the size fee, and what's due.
 - It's refused if the application is, even if it would mend the fault. It's also refused if its
   `claims` aren't in rising order, if it cancels a claim that the application lacks or that `claims`
   gives, if a new claim's number isn't above all of the application's, or if a claim that it gives
