@@ -32,7 +32,11 @@ pub PageChanges is Json { null_is_none = false }
 
 pub spec fn PageChanges.are_applied(self, before: Pages, after: Pages) -> Bool {
   after.description == (@description else before.description)
-    and after.claims == (@claims else before.claims)
+    and (if @claims is none {
+      after.claims == before.claims and after.claims_per_page == before.claims_per_page
+    } else {
+      after.claims == @claims and after.claims_per_page is none
+    })
     and after.abstract == (@abstract else before.abstract)
     and after.drawings == (@drawings else before.drawings)
 }
@@ -41,6 +45,7 @@ fn PageChanges.applied_to(self, pages: Pages) -> Pages {
   Pages {
     description: @description else pages.description,
     claims: @claims else pages.claims,
+    claims_per_page: if @claims is none { pages.claims_per_page } else { none },
     abstract: @abstract else pages.abstract,
     drawings: @drawings else pages.drawings,
   }

@@ -1,6 +1,6 @@
 import ./discounts { Discounts }
 import ./fees { Office, quote }
-import ./samples { lamp, numbered, sample_office }
+import ./samples { draft_lamp, lamp, numbered, sample_office }
 import ./scales { Tier }
 
 fn amend_lamp(amendment: Amendment) -> Amended { amend(quote(sample_office(), lamp()), amendment) }
@@ -121,4 +121,30 @@ test "the discount on what's due is rounded once, with half a cent going up" {
   // Half of 0.03 rounds to 0.02. Rounding each fee's discount would leave nothing to pay.
   amendment = Amendment { claims: [Claim { number: 8 }], pages: PageChanges { drawings: 8 } }
   expect once_paid(office, Application { ..lamp(), applicants: [:small] }, amendment) == "0.01 due"
+}
+
+fn amend_draft(amendment: Amendment) -> Amended {
+  amend(quote(sample_office(), draft_lamp()), amendment)
+}
+
+test "an estimate stays through an amendment, and is for the amended claims" {
+  expect amend_draft(Amendment { pages: PageChanges { abstract: 1 } }).quote.application
+    == draft_lamp()
+
+  // Claim 6 falls with claim 5, and the 5 that are left take a page less.
+  expect describe(amend_lamp(Amendment { cancel: [5] }).difference) == "saves 700.00"
+  expect describe(amend_draft(Amendment { cancel: [5] }).difference) == "saves 1,100.00"
+}
+
+test "a size fee is due when new claims take another page" {
+  office = Office { method: :each_once, filing: 0, size: [Tier { above: 101, price: 17 }] }
+  (added, due) = each((2, "0.00 due"), (3, "17.00 due"))
+  claims = List.filled_by(added, at => Claim { number: 20 + at })
+  expect once_paid(office, draft_lamp(), Amendment { claims }) == due
+}
+
+test "a typeset count replaces an estimate, even if it's 0" {
+  count: Size = each(0, 5)
+  expect amend_draft(Amendment { pages: PageChanges { claims: count } }).quote.application.pages
+    == Pages { ..lamp().pages, claims: count }
 }

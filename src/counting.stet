@@ -79,6 +79,7 @@ fn count_one(method: Method, parents: [Size], earlier: [Nat]) -> Nat {
 
 // All that an office's prices need to know about some claims.
 pub data Tally {
+  claims: Size,     // how many there are, whatever they count as
   chargeable: Nat,  // the sum of their counts
   independent: Size,
   with_alternatives: Size,
@@ -88,6 +89,7 @@ pub data Tally {
 pub spec fn Counted.has_tally(self, tally: Tally, is_kept: [Bool]) -> Bool {
   all = range_list(0, @counts.size)
   is_kept.size == @counts.size
+    and tally.claims == all.count(at => is_kept[at])
     and tally.chargeable.value() == all.sum(at => if is_kept[at] { @counts[at].value() } else { 0 })
     and tally.independent == all.count(at => is_kept[at] and @claims.parents[at].size == 0)
     and tally.with_alternatives == all.count(at => is_kept[at] and @claims.parents[at].size >= 2)
@@ -98,9 +100,10 @@ pub fn Counted.tally_of(self, is_kept: [Bool]) -> Tally {
   require is_kept.size == @counts.size
   claim @has_tally(result, is_kept)
 
-  var tally = Tally { chargeable: Nat.zero(), independent: 0, with_alternatives: 0 }
+  var tally = Tally { claims: 0, chargeable: Nat.zero(), independent: 0, with_alternatives: 0 }
   for at, parents in @claims.parents {
     if not is_kept[at] { continue }
+    tally.claims += 1
     tally.chargeable = tally.chargeable.add(@counts[at])
     if parents.is_empty() { tally.independent += 1 }
     if parents.size > 1 { tally.with_alternatives += 1 }
@@ -111,7 +114,8 @@ pub fn Counted.tally_of(self, is_kept: [Bool]) -> Tally {
 
 // Whether `tally` is that of all the claims.
 pub spec fn Counted.has_whole_tally(self, tally: Tally) -> Bool {
-  tally.chargeable.value() == @counts.sum(count => count.value())
+  tally.claims == @counts.size
+    and tally.chargeable.value() == @counts.sum(count => count.value())
     and tally.independent == @claims.parents.count(parents => parents.size == 0)
     and tally.with_alternatives == @claims.parents.count(parents => parents.size >= 2)
 }

@@ -14,7 +14,7 @@ test "each method counts alternatives in its own way" {
 test "a tally has the sum of the counts, and how many claims there are of each kind" {
   claims = ClaimSet(numbered([[], [1], [1, 2], [3], []]))
   expect Counted(claims, :direct_references).tally()
-    == Tally { chargeable: Nat.from_u64(7), independent: 2, with_alternatives: 1 }
+    == Tally { claims: 5, chargeable: Nat.from_u64(7), independent: 2, with_alternatives: 1 }
 }
 
 test "a count stays exact when it outgrows an Int" {

@@ -24,9 +24,40 @@ pub data Office is Json {
 // A flat amount, plus a percentage of all the other fees.
 pub data LateFee { flat: Price = 0, percent: Percent = 0 }
 
-pub data Pages { description: Size = 0, claims: Size = 0, abstract: Size = 0, drawings: Size = 0 }
+pub type ClaimsPerPage = Int where it >= 1
 
-pub fn Pages.total(self) -> Int { @description + @claims + @abstract + @drawings }
+// The claims' pages are either written in, or estimated from how many claims fit on a page. With
+// neither, they're 0.
+pub data Pages {
+  description: Size = 0,
+  claims: Size? = none,
+  claims_per_page: ClaimsPerPage? = none,
+  abstract: Size = 0,
+  drawings: Size = 0,
+} where claims is none or claims_per_page is none, "can't give both claims and claims_per_page"
+
+pub Pages is Json { null_is_none = false }
+
+// How many pages there are in all, in an application with this many claims.
+pub spec fn Pages.with_claims(self, claim_count: Int) -> Int {
+  of_claims = match @claims_per_page {
+    some(per_page) => claim_count.ceil_div(per_page)
+    none => @claims else 0
+  }
+
+  @description + of_claims + @abstract + @drawings
+}
+
+pub fn Pages.total(self, claim_count: Size) -> Int {
+  claim result == @with_claims(claim_count)
+
+  @description + @taken_by_claims(claim_count) + @abstract + @drawings
+}
+
+fn Pages.taken_by_claims(self, claim_count: Size) -> Size {
+  per_page = @claims_per_page else return @claims else 0
+  claim_count.ceil_div(per_page)
+}
 
 pub data Application is Json {
   claims: List<Claim>,
@@ -58,15 +89,13 @@ pub spec fn Bill.on_time(self) -> Int {
 
 // Whether each line of `bill` is what the office charges, when the claims come to `tally`.
 pub spec fn Office.is_bill(self, bill: Bill, application: Application, tally: Tally) -> Bool {
-  pages = application.pages
   fees = bill.on_time() + bill.late.value()
   bill.filing.value() == @filing.units
     and bill.excess_claims.value() == scale_cents(@excess_claims, tally.chargeable.value())
     and bill.excess_independent.value() == scale_cents(@excess_independent, tally.independent)
     and bill.alternatives.value()
       == (if tally.with_alternatives > 0 { @alternatives.units } else { 0 })
-    and bill.size.value()
-      == scale_cents(@size, pages.description + pages.claims + pages.abstract + pages.drawings)
+    and bill.size.value() == scale_cents(@size, application.pages.with_claims(tally.claims))
     and bill.late.value()
       == (if application.is_late {
         @late.flat.units + percent_of(bill.on_time(), @late.percent)
@@ -90,7 +119,7 @@ internal fn Office.bill(self, application: Application, tally: Tally) -> Bill {
   excess_claims = charge(@excess_claims, tally.chargeable)
   excess_independent = charge(@excess_independent, nat(tally.independent))
   alternatives = if tally.with_alternatives > 0 { Money.of(@alternatives) } else { Money.zero() }
-  size = charge(@size, nat(application.pages.total()))
+  size = charge(@size, nat(application.pages.total(tally.claims)))
   on_time = filing.plus(excess_claims).plus(excess_independent).plus(alternatives).plus(size)
 
   late = if application.is_late { @late.charge(on_time) } else { Money.zero() }

@@ -1,4 +1,4 @@
-import ./samples { lamp, numbered, on_any_earlier, sample_office }
+import ./samples { draft_lamp, lamp, numbered, on_any_earlier, sample_office }
 import ./scales { Tier }
 
 fn total(office: Office, application: Application) -> Text {
@@ -60,4 +60,22 @@ test "a bill stays exact when it outgrows an Int" {
 
   expect total(office, Application { ..lamp(), claims: on_any_earlier(101) })
     == "1,267,650,600,228,229,401,496,703,205,376.01"  // 2^100, and a cent
+}
+
+test "the claims' pages are rounded up, and no claims take none" {
+  pages = Pages { claims_per_page: 3 }
+  expect [0, 1, 3, 4, 6, 7].map(count => pages.total(count)) == [0, 1, 1, 2, 2, 3]
+  expect Pages { claims_per_page: 1 }.total(7) == 7
+  expect Pages { claims_per_page: Int.max_value() }.total(7) == 1
+}
+
+test "each claim takes the same room, whatever it counts as and however it's numbered" {
+  office = Office {
+    method: each(:each_once, :direct_references, :every_path),
+    filing: 0,
+    size: [Tier { above: 0, price: 1 }],
+  }
+
+  with_gap = on_any_earlier(6) + [Claim { number: 500 }]
+  expect total(office, Application { ..draft_lamp(), claims: with_gap }) == "101.00"
 }

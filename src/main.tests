@@ -465,3 +465,113 @@ test "an amendment that can't be read exits with 2, even if the application is r
     expect result.stderr.starts_with("claim-fees: amendment: ")
   })
 }
+
+const paged_office = """
+  \{"method": "each_once", "filing": 135, "excess_claims": [\{"above": 5, "price": 275}],
+   "size": [\{"above": 35, "price": 17}]}
+  """
+
+// Writes an application whose claims each build on the one before. Apart from the claims' pages,
+// which `claim_pages` gives, it has 34.
+fn write_chain(size: Int, claim_pages: Str) {
+  var claims = `{"number": 1}`
+  for number in 2..=size {
+    claims += ", \{\"number\": {number}, \"refers_to\": [{number - 1}]}"
+  }
+
+  pages = `{"description": 30, "abstract": 1, "drawings": 3, ` + claim_pages + "}"
+  write_file("office", paged_office)
+  write_file(
+    "application",
+    `{"claims": [` + claims + `], "pages": ` + pages + `, "applicants": ["large"]}`,
+  )
+}
+
+const chain_estimated = """
+  Claims                          7
+  Independent claims              1
+  Claims with alternatives        0
+  Chargeable claims               7
+  Pages                          37
+
+  Filing fee                 135.00
+  Excess claims              550.00
+  Excess independent claims    0.00
+  Alternatives fee             0.00
+  Size fee                    34.00
+  Late fee                     0.00
+  Less discount (0%)           0.00
+  Total                      719.00
+
+  """
+
+test "claims_per_page gets the bill that writing the count in would" with scenarios {
+  with_examples(() => {
+    write_chain(7, each(`"claims_per_page": 3`, `"claims": 3`))
+    expect run_command("office application") == CommandResult { stdout: chain_estimated }
+  })
+}
+
+const draft_with_gaps = """
+  \{"claims": [\{"number": 1}, \{"number": 2, "refers_to": [1]}, \{"number": 5, "refers_to": [1, 2]},
+    \{"number": 6, "refers_to": [1, 2, 5]}, \{"number": 10, "refers_to": [6]}, \{"number": 20}],
+   "pages": \{"description": 90, "claims_per_page": 3, "abstract": 1, "drawings": 7},
+   "applicants": ["small", "micro"], "is_late": true}
+  """
+
+test "each claim counts once for its pages, and a gap takes no room" with scenarios {
+  with_examples(() => {
+    expect figures(office.replace("direct_references", "every_path"), draft_with_gaps)
+      == "6 2 2 13 100 300.00 800.00 0.00 800.00 0.00 340.00 1,344.00 896.00"
+  })
+}
+
+test "no claims take no pages" with scenarios {
+  with_examples(() => {
+    expect figures(
+      paged_office,
+      `{"claims": [], "pages": {"description": 35, "claims_per_page": 1}, "applicants": ["large"]}`,
+    ) == "0 0 0 0 35 135.00 0.00 0.00 0.00 0.00 0.00 0.00 135.00"
+  })
+}
+
+const chain_savings = """
+  Claim  Counts as   Saves  By dropping
+      1          1  584.00  1-7
+      2          1  584.00  2-7
+      3          1  584.00  3-7
+      4          1  584.00  4-7
+      5          1  567.00  5-7
+      6          1  567.00  6-7
+      7          1  292.00  7
+
+  """
+
+test "--savings includes the pages that go with the claims" with scenarios {
+  with_examples(() => {
+    write_chain(7, `"claims_per_page": 3`)
+    expect run_command("--savings office application")
+      == CommandResult { stdout: "{chain_estimated}\n{chain_savings}" }
+  })
+}
+
+// Fields that no `pages` may have, each with its message.
+const bad_claim_pages: List<(Text, Text)> = [
+  (`"claims": 0, "claims_per_page": 3`, `"pages": can't give both claims and claims_per_page`),
+  (`"claims": 2, "claims_per_page": 3`, `"pages": can't give both claims and claims_per_page`),
+  (`"claims_per_page": 0`, `"pages.claims_per_page": must be at least 1`),
+  (`"claims_per_page": -3`, `"pages.claims_per_page": must be at least 1`),
+  (`"claims_per_page": 2.5`, `"pages.claims_per_page": must be a whole number`),
+  (`"claims_per_page": "3"`, `"pages.claims_per_page": must be a whole number`),
+  (`"claims_per_page": null`, `"pages.claims_per_page": is null`),
+  (`"claims": null`, `"pages.claims": is null`),
+]
+
+test "a bad claims_per_page exits with 2, and so does giving claims too" with scenarios {
+  with_examples(() => {
+    for (fields, message) in bad_claim_pages {
+      write_chain(2, fields)
+      expect run_command("office application") == failure(2, "application: {message}")
+    }
+  })
+}

@@ -108,7 +108,7 @@ fn model_total(office: Office, application: Application) -> Int {
   if claims.any(each => named_by(claims, each).size > 1) { cents += office.alternatives.units }
   cents += model_scale(
     office.size,
-    pages.description + pages.claims + pages.abstract + pages.drawings,
+    pages.description + (pages.claims else 0) + pages.abstract + pages.drawings,
   )
   if application.is_late {
     cents += office.late.flat.units + model_share(cents, office.late.percent)

@@ -13,7 +13,7 @@ pub fn bill_report(quote: Quote) -> Text {
     ["Independent claims", quote.tally.independent.with_commas()],
     ["Claims with alternatives", quote.tally.with_alternatives.with_commas()],
     ["Chargeable claims", quote.tally.chargeable.decimal().with_commas()],
-    ["Pages", quote.application.pages.total().with_commas()],
+    ["Pages", quote.application.pages.total(quote.tally.claims).with_commas()],
   ]
 
   amounts: List<List<Text>> = [

@@ -35,3 +35,8 @@ pub fn lamp() -> Application {
     applicants: [:large],
   }
 }
+
+// Its 7 claims still take 3 pages, which is 1 too many for the sample office's allowance.
+pub fn draft_lamp() -> Application {
+  Application { ..lamp(), pages: Pages { ..lamp().pages, claims: none, claims_per_page: 3 } }
+}

@@ -11,7 +11,7 @@ import ./scales { fewer_cost_no_more }
 pub data Saving {
   dropped: List<ClaimNumber>,  // the claim and its dependents, in order
   tally: Tally,                // of the claims that are left
-  bill: Bill,                  // for the claims that are left, with the same pages
+  bill: Bill,                  // for those claims, with any estimate of pages made anew
   amount: Money,               // how much lower that bill is
 }
 

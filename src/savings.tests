@@ -1,6 +1,6 @@
 import ./claims { Claim }
-import ./fees { quote }
-import ./samples { lamp, sample_office }
+import ./fees { Pages, quote }
+import ./samples { draft_lamp, lamp, sample_office }
 
 fn describe(application: Application, number: Int) -> Text {
   found = saving(quote(sample_office(), application), number) else return "no such claim"
@@ -29,4 +29,14 @@ test "claims within the allowance save nothing, and a number in a gap has no sav
   application = Application { ..lamp(), claims }
   expect describe(application, 1) == "[1, 5] saves 0.00"
   expect describe(application, each(0, 2, 6)) == "no such claim"
+}
+
+test "a saving includes the size fee that goes with the claims' estimated pages" {
+  expect describe(lamp(), 7) == "[7] saves 600.00"
+  expect describe(draft_lamp(), 7) == "[7] saves 1,000.00"  // 6 claims fit on 2 pages.
+
+  // At 4 to a page, 5 claims still take 2 pages, and 4 take 1.
+  pages = Pages { description: 99, claims_per_page: 4 }
+  expect describe(Application { ..lamp(), pages }, 5) == "[5, 6] saves 700.00"
+  expect describe(Application { ..lamp(), pages }, 2) == "[2, 3, 4] saves 1,600.00"
 }
