@@ -5,7 +5,7 @@ pub module
 import json { Json }
 import ./claims { Claim, Refusal, is_first_fault, is_in_order, is_sound }
 import ./discounts { Rate }
-import ./fees { Application, Bill, Pages, Quote }
+import ./fees { Application, Bill, ClaimsPerPage, Pages, Quote }
 import ./money { Money, percent_of }
 import ./revisions {
   Conflict, Outcome, claims_left, do_edits_fit, is_renumbering, is_revision, listed, renumbered,
@@ -21,31 +21,34 @@ pub data Amendment is Json {
 }
 
 // New counts for some kinds of page. Unlike in `Pages`, a kind that's left out stays as it was.
+// Either `claims` or `claims_per_page` replaces whichever of the two the application had.
 pub data PageChanges {
   description: Size? = none,
   claims: Size? = none,
+  claims_per_page: ClaimsPerPage? = none,
   abstract: Size? = none,
   drawings: Size? = none,
-}
+} where claims is none or claims_per_page is none, "can't give both claims and claims_per_page"
 
 pub PageChanges is Json { null_is_none = false }
 
 pub spec fn PageChanges.are_applied(self, before: Pages, after: Pages) -> Bool {
   after.description == (@description else before.description)
-    and (if @claims is none {
+    and (if @claims is none and @claims_per_page is none {
       after.claims == before.claims and after.claims_per_page == before.claims_per_page
     } else {
-      after.claims == @claims and after.claims_per_page is none
+      after.claims == @claims and after.claims_per_page == @claims_per_page
     })
     and after.abstract == (@abstract else before.abstract)
     and after.drawings == (@drawings else before.drawings)
 }
 
 fn PageChanges.applied_to(self, pages: Pages) -> Pages {
+  keeps_claim_pages = @claims is none and @claims_per_page is none
   Pages {
     description: @description else pages.description,
-    claims: @claims else pages.claims,
-    claims_per_page: if @claims is none { pages.claims_per_page } else { none },
+    claims: if keeps_claim_pages { pages.claims } else { @claims },
+    claims_per_page: if keeps_claim_pages { pages.claims_per_page } else { @claims_per_page },
     abstract: @abstract else pages.abstract,
     drawings: @drawings else pages.drawings,
   }

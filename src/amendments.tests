@@ -148,3 +148,10 @@ test "a typeset count replaces an estimate, even if it's 0" {
   expect amend_draft(Amendment { pages: PageChanges { claims: count } }).quote.application.pages
     == Pages { ..lamp().pages, claims: count }
 }
+
+test "an estimate replaces a typeset count, or another estimate" {
+  original = quote(sample_office(), each(lamp(), draft_lamp()))
+  amended = amend(original, Amendment { pages: PageChanges { claims_per_page: 4 } })
+  expect amended.quote.application.pages == Pages { ..draft_lamp().pages, claims_per_page: 4 }
+  expect describe(amended.difference) == "saves 400.00"
+}

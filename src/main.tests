@@ -575,3 +575,92 @@ test "a bad claims_per_page exits with 2, and so does giving claims too" with sc
     }
   })
 }
+
+fn amend_chain(size: Int, claim_pages: Str, amendment: Str) -> CommandResult {
+  write_chain(size, claim_pages)
+  write_file("amendment", amendment)
+  run_command("--amend amendment office application")
+}
+
+const chain_typeset = """
+  Claims                          7
+  Independent claims              1
+  Claims with alternatives        0
+  Chargeable claims               7
+  Pages                          39
+
+  Filing fee                 135.00
+  Excess claims              550.00
+  Excess independent claims    0.00
+  Alternatives fee             0.00
+  Size fee                    68.00
+  Late fee                     0.00
+  Less discount (0%)           0.00
+  Total                      753.00
+
+  Claim  Becomes  Change  Refers to
+      1        1  kept    -
+      2        2  kept    1
+      3        3  kept    2
+      4        4  kept    3
+      5        5  kept    4
+      6        6  kept    5
+      7        7  kept    6
+
+  Total before  719.00
+  Due now        34.00
+
+  """
+
+test "--amend replaces claims_per_page when the typeset count arrives" with scenarios {
+  with_examples(() => {
+    expect amend_chain(7, `"claims_per_page": 3`, `{"pages": {"claims": 5}, "is_paid": true}`)
+      == CommandResult { stdout: chain_typeset }
+  })
+}
+
+const chain_reestimated = """
+  Claims                          7
+  Independent claims              1
+  Claims with alternatives        0
+  Chargeable claims               7
+  Pages                          36
+
+  Filing fee                 135.00
+  Excess claims              550.00
+  Excess independent claims    0.00
+  Alternatives fee             0.00
+  Size fee                    17.00
+  Late fee                     0.00
+  Less discount (0%)           0.00
+  Total                      702.00
+
+  Claim  Becomes  Change  Refers to
+      1        1  kept    -
+      2        2  kept    1
+      3        3  kept    2
+      4        4  kept    3
+      5        5  kept    4
+      6        6  kept    5
+      7        7  kept    6
+
+  Total before  770.00
+  Saves          68.00
+
+  """
+
+test "--amend replaces the claims' pages with claims_per_page" with scenarios {
+  with_examples(() => {
+    expect amend_chain(7, `"claims": 6`, `{"pages": {"claims_per_page": 4}}`)
+      == CommandResult { stdout: chain_reestimated }
+  })
+}
+
+test "an amendment's claims_per_page is checked as an application's is" with scenarios {
+  with_examples(() => {
+    for (fields, message) in bad_claim_pages {
+      expect amend_chain(2, `"claims": 1`, `{"pages": {` + fields + "}}")
+        == failure(2, "amendment: {message}")
+    }
+  })
+}
