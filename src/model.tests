@@ -14,6 +14,7 @@ type Few = Int where 0 <= it <= 12
 data ClaimPlan { skips_a_number: Bool, picks: List<Few> }
 type ClaimPlans = List<ClaimPlan> where it.size <= 9
 data TierPlan { gap: Few, cents: u16, extra_per: Few }
+type ClaimPagesPlan = written(Few) | extra_per_page(Few)
 
 data OfficePlan {
   method: Method,
@@ -65,6 +66,14 @@ fn make_office(plan: OfficePlan) -> Office {
   }
 }
 
+// Replaces whatever `pages` says of the claims' pages.
+fn with_claim_pages(pages: Pages, plan: ClaimPagesPlan) -> Pages {
+  match plan {
+    :written(count) => Pages { ..pages, claims: count, claims_per_page: none }
+    :extra_per_page(extra) => Pages { ..pages, claims: none, claims_per_page: extra + 1 }
+  }
+}
+
 fn named_by(claims: [Claim], written: Claim) -> List<Claim> {
   claims.filter(other => written.refers_to.has(other.number))
 }
@@ -92,6 +101,22 @@ fn model_scale(scale: [Tier], count: Int) -> Int {
   cents
 }
 
+// Sets the claims one by one, and begins a page when there's no room on the last.
+fn model_claim_pages(application: Application) -> Size {
+  per_page = application.pages.claims_per_page else return application.pages.claims else 0
+  var pages = 0, room = 0
+  for _ in application.claims {
+    if room == 0 {
+      pages += 1
+      room = per_page
+    }
+
+    room -= 1
+  }
+
+  pages
+}
+
 fn model_share(cents: Int, percent: Percent) -> Int {
   cents.mul_div(percent.units, 10_000, :half_up) else panic("the inputs are small")
 }
@@ -108,7 +133,7 @@ fn model_total(office: Office, application: Application) -> Int {
   if claims.any(each => named_by(claims, each).size > 1) { cents += office.alternatives.units }
   cents += model_scale(
     office.size,
-    pages.description + (pages.claims else 0) + pages.abstract + pages.drawings,
+    pages.description + model_claim_pages(application) + pages.abstract + pages.drawings,
   )
   if application.is_late {
     cents += office.late.flat.units + model_share(cents, office.late.percent)
@@ -133,7 +158,8 @@ fn cents_in(amount: Money) -> Int {
 test "the total and every saving match the model" (
   office_plan: OfficePlan,
   claim_plans: ClaimPlans,
-  pages: [Few; 4],
+  pages: [Few; 3],
+  claim_pages: ClaimPagesPlan,
   applicants: Applicants,
   is_late: Bool,
 ) {
@@ -141,12 +167,10 @@ test "the total and every saving match the model" (
   claims = make_claims(claim_plans)
   application = Application {
     claims,
-    pages: Pages {
-      description: pages[0],
-      claims: pages[1],
-      abstract: pages[2],
-      drawings: pages[3],
-    },
+    pages: with_claim_pages(
+      Pages { description: pages[0], abstract: pages[1], drawings: pages[2] },
+      claim_pages,
+    ),
     applicants,
     is_late,
   }
@@ -198,17 +222,27 @@ fn refusal_of(claims: [Claim]) -> Refusal? {
 
 type Edit = leave | cancel | replace(List<Few>)
 
-data AmendmentPlan { edits: [Edit; 9], added: List<ClaimPlan>, pages: [Few?; 4], renumber: Bool }
-  where added.size <= 2
+data AmendmentPlan {
+  edits: [Edit; 9],
+  added: List<ClaimPlan>,
+  pages: [Few?; 3],
+  claim_pages: ClaimPagesPlan?,
+  renumber: Bool,
+} where added.size <= 2
 
 // Each reference that's given is to an earlier claim that stays, so the amendment is sound.
 fn make_amendment(claims: [Claim], plan: AmendmentPlan) -> Amendment {
   var amendment = Amendment {
     pages: PageChanges {
       description: plan.pages[0].map(count => Size(count)),
-      claims: plan.pages[1].map(count => Size(count)),
-      abstract: plan.pages[2].map(count => Size(count)),
-      drawings: plan.pages[3].map(count => Size(count)),
+      claims: if plan.claim_pages is some(:written(count)) { count } else { none },
+      claims_per_page: if plan.claim_pages is some(:extra_per_page(extra)) {
+        extra + 1
+      } else {
+        none
+      },
+      abstract: plan.pages[1].map(count => Size(count)),
+      drawings: plan.pages[2].map(count => Size(count)),
     },
     renumber: plan.renumber,
   }
@@ -308,13 +342,14 @@ fn model_due(office: Office, before: Application, after: Application) -> Int {
 test "an amendment's outcomes, total and difference match the model" (
   office_plan: OfficePlan,
   claim_plans: ClaimPlans,
+  claim_pages: ClaimPagesPlan,
   plan: AmendmentPlan,
   applicants: Applicants,
   is_late: Bool,
 ) {
   office = make_office(office_plan)
   claims = make_claims(claim_plans)
-  pages = Pages { description: 8, claims: 4, abstract: 1, drawings: 2 }
+  pages = with_claim_pages(Pages { description: 8, abstract: 1, drawings: 2 }, claim_pages)
   before = Application { claims, pages, applicants, is_late }
   amendment = make_amendment(claims, plan)
   amended = amend(quote(office, before), amendment)
@@ -325,12 +360,14 @@ test "an amendment's outcomes, total and difference match the model" (
   after = Application {
     ..before,
     claims: amended.outcomes.filter_map(outcome => outcome.becomes),
-    pages: Pages {
-      description: plan.pages[0] else 8,
-      claims: plan.pages[1] else 4,
-      abstract: plan.pages[2] else 1,
-      drawings: plan.pages[3] else 2,
-    },
+    pages: with_claim_pages(
+      Pages {
+        description: plan.pages[0] else 8,
+        abstract: plan.pages[1] else 1,
+        drawings: plan.pages[2] else 2,
+      },
+      plan.claim_pages else claim_pages,
+    ),
   }
 
   // Filing the claims as they're listed gets the bill that was shown, with or without renumbering.
