@@ -62,3 +62,18 @@ sed 's/"applicants": \["large"\]/"is_paid": true/' dense.json > amendment.json
 expect_line '500 500 reworded 1-499'
 expect_line '1000 1000 new 1-999'
 expect_line "Due now $(python3 -c 'print(2 ** 999 - 500)').00"
+
+# Each page costs 1.00 and nothing else does, so the totals are the claims' pages.
+echo '{"method": "each_once", "filing": 0, "size": [{"above": 0, "price": 1}]}' > per_page.json
+draft() { application "$1" 1 | sed 's/"pages": {}/"pages": {"claims_per_page": 3}/'; }
+
+draft 1000000 > draft.json
+echo '{"cancel": [600001]}' > amendment.json
+"$PROGRAM" --amend amendment.json per_page.json draft.json > out
+expect_line 'Pages 200000'
+expect_line 'Total before 333334.00'
+
+draft 10000 > draft.json
+"$PROGRAM" --savings per_page.json draft.json > out
+expect_line '9001 1 334.00 9001-10000'
+expect_line '10000 1 1.00 10000'
