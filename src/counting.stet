@@ -102,6 +102,9 @@ pub fn Counted.tally_of(self, is_kept: [Bool]) -> Tally {
 
   var tally = Tally { claims: 0, chargeable: Nat.zero(), independent: 0, with_alternatives: 0 }
   for at, parents in @claims.parents {
+    invariant tally.chargeable.value()
+      == range_list(0, at).sum(i => if is_kept[i] { @counts[i].value() } else { 0 })
+
     if not is_kept[at] { continue }
     tally.claims += 1
     tally.chargeable = tally.chargeable.add(@counts[at])

@@ -205,10 +205,18 @@ proof fn same_tally(whole: Counted, promised: Tally, is_kept: [Bool], part: Coun
     part.claims.parents.map(parents => parents.size >= 2),
     whole.claims.parents.map(parents => parents.size >= 2),
   )
+  number_kept(is_kept)
+  prove fresh.claims == promised.claims
   prove fresh.chargeable.value() == promised.chargeable.value()
   prove fresh.independent == promised.independent
   prove fresh.with_alternatives == promised.with_alternatives
   fresh.chargeable.equals_by_value(promised.chargeable)
+}
+
+proof fn number_kept(is_kept: [Bool]) {
+  claim kept_positions(is_kept).size == range_list(0, is_kept.size).count(at => is_kept[at])
+
+  if is_kept.size > 0 { number_kept(is_kept[..is_kept.size - 1]) }
 }
 
 proof fn sum_of_kept(is_kept: [Bool], part: [Int], whole: [Int]) {

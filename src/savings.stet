@@ -79,7 +79,8 @@ fn numbers_not_kept(numbers: [ClaimNumber], is_kept: [Bool]) -> List<ClaimNumber
 }
 
 spec fn is_within(part: Tally, whole: Tally) -> Bool {
-  part.chargeable.value() <= whole.chargeable.value()
+  part.claims <= whole.claims
+    and part.chargeable.value() <= whole.chargeable.value()
     and part.independent <= whole.independent
     and part.with_alternatives <= whole.with_alternatives
 }
@@ -105,4 +106,6 @@ proof fn smaller_tally_costs_no_more(
 
   fewer_cost_no_more(office.excess_claims, part.chargeable.value(), whole.chargeable.value())
   fewer_cost_no_more(office.excess_independent, part.independent, whole.independent)
+  pages = application.pages
+  fewer_cost_no_more(office.size, pages.with_claims(part.claims), pages.with_claims(whole.claims))
 }
