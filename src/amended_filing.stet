@@ -126,7 +126,7 @@ proof fn renumbering_keeps_links(after: [Claim], before: [Claim]) {
   }
 }
 
-proof fn same_parents(a: ClaimSet, in_a: [Claim], b: ClaimSet, in_b: [Claim]) {
+internal proof fn same_parents(a: ClaimSet, in_a: [Claim], b: ClaimSet, in_b: [Claim]) {
   require a.has_claims(in_a), b.has_claims(in_b), has_same_links(in_a, in_b)
   claim a.parents == b.parents
 
@@ -147,9 +147,10 @@ proof fn parents_are_links(parents: [Size], written: Claim, numbers: [ClaimNumbe
   }
 }
 
-proof fn same_figures(a: Quote, b: Quote) {
+internal proof fn same_figures(a: Quote, b: Quote) {
   require a.office == b.office, a.counted.claims.parents == b.counted.claims.parents
-  require a.application.pages == b.application.pages,
+  require a.application.pages.with_claims(a.tally.claims)
+      == b.application.pages.with_claims(b.tally.claims),
     a.application.applicants == b.application.applicants,
     a.application.is_late == b.application.is_late
   claim a.counted.counts == b.counted.counts, a.tally == b.tally, a.bill == b.bill

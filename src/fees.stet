@@ -51,6 +51,12 @@ pub spec fn Pages.with_claims(self, claim_count: Int) -> Int {
 pub fn Pages.total(self, claim_count: Size) -> Int {
   claim result == @with_claims(claim_count)
 
+  // An estimate has room for every claim, and no page that's left empty.
+  claim if @claims_per_page is some(per_page) {
+    of_claims = result - @description - @abstract - @drawings
+    (of_claims - 1) * per_page < claim_count <= of_claims * per_page
+  }
+
   @description + @taken_by_claims(claim_count) + @abstract + @drawings
 }
 
@@ -172,6 +178,9 @@ pub fn quote(office: Office, application: Application) -> Quote fails Refusal {
   claim if succeeds and (office.method is :each_once or result.tally.with_alternatives == 0) {
     result.tally.chargeable.value() == application.claims.size
   }
+
+  // Each claim takes room just once, whatever it counts as and however it's numbered.
+  claim if succeeds { result.tally.claims == application.claims.size }
 
   counted = Counted(ClaimSet(application.claims), office.method)
   tally = counted.tally()

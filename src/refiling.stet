@@ -249,7 +249,7 @@ internal proof fn same_bill(
   promised: Bill,
   fresh: Bill,
 ) {
-  require after.pages == before.pages,
+  require after.pages.with_claims(tally.claims) == before.pages.with_claims(tally.claims),
     after.applicants == before.applicants,
     after.is_late == before.is_late
   require office.is_bill(promised, before, tally), office.is_bill(fresh, after, tally)
