@@ -31,9 +31,20 @@ number prints 1.3 GB, and needs twice that.
 | Field | Meaning |
 |-|-|
 | `claims` | Each has a `number`, and `refers_to` unless it stands alone. Several numbers there are alternatives. |
-| `pages` | Any of `description`, `claims`, `abstract` and `drawings`. They're added up. |
+| `pages` | Any of `description`, `claims`, `abstract` and `drawings`. They're added up. `claims_per_page` may stand in for `claims`. |
 | `applicants` | `large`, `small` or `micro`, for each joint applicant. |
 | `is_late` | Whether the late fee is due. |
+
+Until the claims are typeset, `pages` can say how many of them fit on a page, as in
+`{"description": 30, "claims_per_page": 3}`. Their pages are then the number of claims divided by
+that, rounded up, so 7 claims take 3 pages, 6 take 2 and none take none. Each claim counts once here,
+whatever it counts as under the office's method, and a gap in the numbers takes no room.
+`claims_per_page` is a whole number of at least 1, and giving it along with `claims` is an error.
+
+**This is only an estimate.** The office charges for the real pages, and long claims take more of them,
+so write `claims` in once you have the typeset count. The estimate follows the claims: a saving
+includes any size fee that goes with the dropped claims' pages, and an amendment is priced for the
+pages of the claims that it leaves. A count that's written in stays as it is.
 
 **An office** ([example](examples/office.json), with made-up prices) needs only the first two.
 
@@ -90,7 +101,7 @@ and those in a refusal, are the ones before any renumbering.
 |-|-|
 | `cancel` | The claims to cancel. A repeat counts once. |
 | `claims` | As in an application, in rising order. Each replaces the claim with its number, or else is new. |
-| `pages` | New counts for the kinds that it names. The others stay. |
+| `pages` | New counts for the kinds that it names. The others stay. `claims` or `claims_per_page` replaces whichever of the two the application had. |
 | `renumber` | If true, the claims left become 1, 2, 3 and so on, and their references follow. |
 | `is_paid` | Whether the application's bill has been paid. |
 
@@ -153,6 +164,9 @@ fn main() {
 }
 ```
 
+`Pages` and `PageChanges` take `claims_per_page` too, as in `Pages { description: 12, claims_per_page: 3 }`.
+`pages.total(quote.tally.claims)` gives the number of pages in all.
+
 To use it in another project, run `stet add DIR/src firm/fees` there, where DIR is this folder and
 `firm` is any scope that you like. The imports are then `firm/fees`, `firm/fees/claims`,
 `firm/fees/savings`, `firm/fees/scales` and `firm/fees/amendments`. `Outcome` and `Conflict` are in
@@ -172,14 +186,17 @@ rule out running out of memory, and they rely on the claims of Stet's own librar
 - Each fee follows the office's prices, and tiers charge nothing within their allowance. One more
   item adds its own tier's price if it begins a block, and otherwise nothing. There's a late fee
   only if the application is late.
+- With `claims_per_page`, the claims get enough pages for all of them, counted once each, and no more.
+  The total of pages and each line of the bill are just what writing that count in would give
+  (src/estimates.stet).
 - The applicants get no discount unless all of them qualify, and they get the best one that all do.
 - The total is the fees less the discount, which is never more than the fees. A percentage is rounded
   by at most half a cent.
 - A saving lists just the claim and its dependents, each once and in order. Dropping them never
   raises the bill.
-- If you drop them and ask for a new quote, with the same pages, applicants and lateness, it isn't
+- If you drop them and ask for a new quote, with the same `pages`, applicants and lateness, it isn't
   refused. Each line of its bill is what the saving promised, and the total has fallen by just the
-  amount that was shown (src/refiling.stet).
+  amount that was shown, with or without `claims_per_page` (src/refiling.stet).
 - An amendment is refused exactly when one of the reasons above holds, and the refusal gives a true
   one. Striking references never leaves a claim that would be refused.
 - A claim that you neither cancel nor replace goes just when it had references and all of them have
@@ -188,6 +205,8 @@ rule out running out of memory, and they rely on the claims of Stet's own librar
 - If you file the claims that those outcomes list, with the amended pages and the same applicants and
   lateness, they aren't refused, and each line of their bill is the one that you were given
   (src/amended_filing.stet). That the printed table matches the outcomes is only tested.
+- An amendment changes just the kinds of page that it names, and its `claims` or `claims_per_page`
+  replaces whichever the application had.
 - Renumbering gives 1, 2, 3 and so on, and each reference is still to the same claim. It never changes
   a count, an amount or whether the amendment is refused.
 - What an amendment costs or saves is the difference between the two totals. What's due once you've
@@ -216,9 +235,10 @@ rule out running out of memory, and they rely on the claims of Stet's own librar
 
 ## What's checked at run time
 
-- The ranges of prices, percentages, pages and claim numbers, the order of tiers, and that there's an
-  applicant. The command checks these as it reads the files. A caller of the library that builds such
-  a value wrongly panics, and doesn't get a Refusal.
+- The ranges of prices, percentages, pages, `claims_per_page` and claim numbers, the order of tiers,
+  that there's an applicant, and that `pages` doesn't give both `claims` and `claims_per_page`. The
+  command checks these as it reads the files. A caller of the library that builds such a value wrongly
+  panics, and doesn't get a Refusal.
 - That a position or a list that's passed to `left_without` or `tally_of` fits the claims. A caller of
   the library that gets this wrong panics.
 - Six things that the code assumes, and would panic on: that two divisors aren't zero, that a
