@@ -174,61 +174,76 @@ To use it in another project, run `stet add DIR/src firm/fees` there, where DIR 
 
 ## What's proved
 
-These hold for any office and any number of claims. They're about calls that return, so they don't
-rule out running out of memory, and they rely on the claims of Stet's own libraries.
+These rules hold for any office and any number of claims. The proofs cover the working out.
+**Reading your files, wording the messages and putting each number in its place in the tables are only
+tested.** The proofs also rely on Stet's own libraries, and don't rule out a run that's cut short, as
+by a lack of memory or a closed pipe.
+
+**Claims**
 
 - An application gets a quote exactly when its claims' numbers rise, and each claim refers only to
   earlier claims that are there.
 - A refusal names the first number that's out of order, or if there's none, the first bad reference,
-  with its claim and the true reason. Its wording is only tested.
+  with its claim and the true reason.
 - Each claim's count is exactly what the table of methods gives, and at least 1. Without alternatives,
   there are just as many chargeable claims as claims.
-- Each fee follows the office's prices, and tiers charge nothing within their allowance. One more
-  item adds its own tier's price if it begins a block, and otherwise nothing. There's a late fee
-  only if the application is late.
-- With `claims_per_page`, the claims get enough pages for all of them, counted once each, and no more.
+
+**The bill**
+
+- Each fee follows the office's prices. There's a late fee only if the application is late.
+- Claims and pages within the allowance are free. Above it, one more adds its own tier's price if it
+  begins a block, and otherwise nothing.
+- With `claims_per_page`, the claims get the fewest pages that hold them all at that many to a page.
   The total of pages and each line of the bill are just what writing that count in would give
   (src/estimates.stet).
-- The applicants get no discount unless all of them qualify, and they get the best one that all do.
-- The total is the fees less the discount, which is never more than the fees. A percentage is rounded
-  by at most half a cent.
-- A saving lists just the claim and its dependents, each once and in order. Dropping them never
-  raises the bill.
-- If you drop them and ask for a new quote, with the same `pages`, applicants and lateness, it isn't
-  refused. Each line of its bill is what the saving promised, and the total has fallen by just the
-  amount that was shown, with or without `claims_per_page` (src/refiling.stet).
-- An amendment is refused exactly when one of the reasons above holds, and the refusal gives a true
-  one. Striking references never leaves a claim that would be refused.
+- The applicants get the best discount that all of them qualify for, and no other.
+- The total is the fees less the discount, which is never more than the fees. The late percentage and
+  the discount are each rounded to the nearest cent.
+- An amount is written exactly, with commas and two decimal places.
+
+**Savings**
+
+- A saving lists just the claim and its dependents, each once and in order. A dependent is any claim
+  that refers to a dropped one, even if it has other alternatives.
+- If you drop all of those and change nothing else, the application is still accepted. Its total falls
+  by just the saving, and never rises, with or without `claims_per_page` (src/refiling.stet).
+
+**Amendments**
+
+- An amendment is refused exactly when one of the reasons under [Amendments](#amendments) holds, and
+  the refusal gives a true one. Striking references never leaves a claim that would be refused.
 - A claim that you neither cancel nor replace goes just when it had references and all of them have
-  gone. Otherwise it keeps just the references that are left. Every claim, old or new, gets one
-  outcome, in order, with the right kind of change.
-- If you file the claims that those outcomes list, with the amended pages and the same applicants and
-  lateness, they aren't refused, and each line of their bill is the one that you were given
-  (src/amended_filing.stet). That the printed table matches the outcomes is only tested.
+  gone. Otherwise it keeps just the references that are left.
+- Every claim, old or new, is listed once, in order, and is rightly marked as `cancelled`, `fallen`,
+  `new`, `reworded` or `kept`.
+- If you file the claims that are listed as staying, with the amended pages and the same applicants
+  and lateness, they're accepted, and get just the amended bill (src/amended_filing.stet).
 - An amendment changes just the kinds of page that it names, and its `claims` or `claims_per_page`
   replaces whichever the application had.
 - Renumbering gives 1, 2, 3 and so on, and each reference is still to the same claim. It never changes
   a count, an amount or whether the amendment is refused.
-- What an amendment costs or saves is the difference between the two totals. What's due once you've
-  paid follows the rule above, is 0 if none of the four fees rose, and is never more than the amended
-  total.
-- An amount's text is its exact value, with commas and two decimal places. Which line it's printed on
-  is only tested.
-- The command quotes for just the office and the application that it read, and amends by just the
-  amendment that it read. With `--amend`, the bill and the savings are made from the amended quote.
-- Once its arguments are accepted, the command prints nothing but errors without a quote, or if an
-  amendment is refused. It exits with 1 for a refusal, 3 if writing the output fails, and 0 only if
-  that succeeds. Any other failure exits with 2. That the output holds the tables, in full, is only
-  tested.
-- Whatever the command is given, no index in this project's code goes out of range.
+- What an amendment costs or saves is the difference between the two totals.
+- `Due now` is the sum of the rises in the excess claims, excess independent claims, alternatives and
+  size fees, less the discount on that sum. It's never more than the amended total. The rises are from
+  the bill for the office and application that you give, which is taken to be what you paid. So if you
+  paid for a typeset count of pages, give that count in the application, and not `claims_per_page`.
+
+**The command**
+
+- It prices just the office, the application and the amendment that it read. With `--amend`, the bill
+  and the savings are for the amended application.
+- It prints no bill if it can't read a file, or if the application or the amendment is refused.
+- Once its arguments are accepted, it exits with 1 for a refusal, 2 for a file that's unreadable or
+  malformed, and 3 if writing the output fails. It exits with 0 only if the writing succeeds.
+- No input can make this project's code reach outside a list.
 
 ## What's only tested
 
 - Reading the JSON: its defaults, the fields that it needs, and that an unknown one is an error.
-- The tables: which number goes on which line, the counts' digits, and the ranges of dropped claims
-  and of references.
-- The messages, the exit code for a wrong argument, and 141. That a failed write is noticed is tested
-  on the built program.
+- The tables: that they're all printed in full, which number goes on which line, the counts' digits,
+  and the ranges of dropped claims and of references.
+- The messages, the exit codes for a wrong argument and a closed pipe, and that a failed write is
+  noticed.
 - That the formulas in the claims mean what this page says. A plain model, which walks every path and
   prices each item by itself, checks the totals, savings and amendments of generated applications of
   up to nine claims.
