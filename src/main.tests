@@ -664,3 +664,33 @@ test "an amendment's claims_per_page is checked as an application's is" with sce
     }
   })
 }
+
+fn needs_refers_to(number: Int) -> CommandResult {
+  failure(
+    2,
+    "amendment: claim {number} needs refers_to, since it replaces a claim with references. "
+      + "Write [] to make it independent",
+  )
+}
+
+test "a claim that replaces one with references has to give refers_to" with scenarios {
+  with_examples(() => {
+    expect amend_lamp(`{"claims": [{"number": 3}]}`) == needs_refers_to(3)
+
+    // That's so even if all that it referred to is cancelled.
+    expect amend_lamp(
+      `{"cancel": [5], "claims": [{"number": 3, "refers_to": [2, 1]}, {"number": 6}, {"number": 8},`
+        + `{"number": 10, "refers_to": [6, 7, 8]}], "pages": {"drawings": 57}}`
+    ) == needs_refers_to(6)
+  })
+}
+
+test "refers_to may be empty, or left out of a claim that's new or was independent" with scenarios {
+  with_examples(() => {
+    expect amend_lamp(
+      `{"cancel": [5], "claims": [{"number": 3, "refers_to": [2, 1]}, {"number": 6, "refers_to": []},`
+        + `{"number": 7}, {"number": 8}, {"number": 10, "refers_to": [6, 7, 8]}],`
+        + `"pages": {"drawings": 57}}`
+    ) == CommandResult { stdout: lamp_extended }
+  })
+}
