@@ -7,10 +7,11 @@ must only panic explicitly
 
 import cli
 import io
-import json { Json }
+import json
 import system
-import ./amendments { Amendment, amend }
+import ./amendments { amend }
 import ./fees { Application, Office }
+import ./inputs { AmendmentFile, has_references }
 import ./report
 
 // Works out the fees for filing a patent application.
@@ -28,10 +29,9 @@ Options is cli.Cli {
 // The ways that a run can fail. Each one holds the message for the user.
 type Failure = refused(Text) | bad_input(Text) | write_failed(Text)
 
-// Reading is strict, since a misspelled field would otherwise leave a fee out of the bill.
-fn read_json<T: Json + Owned>(file: cli.File) -> T {
+fn read_file<T: Owned>(file: cli.File, parse: fn([u8]) -> T fails json.Error) -> T {
   source = io.read(file.path()) catch e { fail Failure.bad_input("{e}") }
-  json.decode_strict<T>(source) catch e { fail Failure.bad_input("{file.path()}: {e}") }
+  parse(source) catch e { fail Failure.bad_input("{file.path()}: {e}") }
 }
 
 fn run(options: Options) {
@@ -47,16 +47,26 @@ fn run(options: Options) {
   claim fees.quote.calls.size <= if options.amend is none { 1 } else { 2 }
   claim before fees.quote(rules, filed) {
     fees.quote returned _
-      or (read_json<Office>(options.office) returned rules
-        and read_json<Application>(options.application) returned filed)
+      or (read_file<Office>(options.office, _) returned rules
+        and read_file<Application>(options.application, _) returned filed)
   }
 
   // It's amended only when that's asked for, and by just what was read from the third file.
   claim before amend(original, edits) {
     fees.quote.calls.size == 1
       and fees.quote returned original
-      and options.amend is some(file)
-      and read_json<Amendment>(file) returned edits
+      and any read_file<AmendmentFile>(file, _) returned written {
+        options.amend == file and written.amendment == edits
+      }
+  }
+
+  // No claim loses its references unless the amendment says so. That's settled before any refusal.
+  claim before fees.quote(_, _) {
+    every read_file<Application>(_, _) returned filed {
+      every read_file<AmendmentFile>(_, _) returned written {
+        every number in written.bare_claims { not has_references(filed.claims, number) }
+      }
+    }
   }
 
   // The bill and the savings are for the amended application, if there is one.
@@ -70,14 +80,14 @@ fn run(options: Options) {
 
   claim before report.savings_report(shown) { report.bill_report(shown) called }
 
-  office = read_json<Office>(options.office)
-  application = read_json<Application>(options.application)
-  amendment = options.amend.map(file => read_json<Amendment>(file))
+  office = read_file(options.office, inputs.parse_office)
+  application = read_file(options.application, inputs.parse_application)
+  amendment_file = options.amend.map(file => read_file(file, inputs.parse_amendment))
   var quote = fees.quote(office, application) catch refusal { fail Failure.refused("{refusal}") }
 
   var changes = ""
-  if amendment is some(edits) {
-    amended = amend(quote, edits) catch refusal { fail Failure.refused("{refusal}") }
+  if amendment_file is some(written) {
+    amended = amend(quote, written.amendment) catch refusal { fail Failure.refused("{refusal}") }
     changes = "\n" + report.amendment_report(amended)
     quote = amended.quote
   }

@@ -1,4 +1,5 @@
 // These tests run the real main on a simulated machine.
+import json { Json }
 import server/scenarios { CommandResult, run_command, start_command, write_file }
 
 const office: Str = embed "../examples/office.json"
@@ -692,5 +693,37 @@ test "refers_to may be empty, or left out of a claim that's new or was independe
         + `{"number": 7}, {"number": 8}, {"number": 10, "refers_to": [6, 7, 8]}],`
         + `"pages": {"drawings": 57}}`
     ) == CommandResult { stdout: lamp_extended }
+  })
+}
+
+// With so few numbers, claims are often replaced, repeated or out of order.
+type FewNumbers = Int where 1 <= it <= 3
+data DrawnClaim is Json { number: FewNumbers, refers_to: List<FewNumbers>? }
+
+fn amend_drawn(
+  filed: List<DrawnClaim>,
+  given: List<DrawnClaim>,
+  cancel: List<FewNumbers>,
+) -> CommandResult {
+  write_file("lamp", `{"pages": {}, "applicants": ["large"], "claims": ` + json.encode(filed) + "}")
+  amend_lamp(json.object().put("cancel", cancel).put("claims", given).finish())
+}
+
+test "leaving out refers_to is malformed just where it would lose references" (
+  filed: List<DrawnClaim>,
+  given: List<DrawnClaim>,
+  cancel: List<FewNumbers>,
+) with scenarios {
+  with_examples(() => {
+    dependent = filed.filter(each => each.refers_to is some([_, ..])).map(each => each.number)
+    spelled_out = given.map(each => DrawnClaim { ..each, refers_to: each.refers_to else [] })
+    meant = amend_drawn(filed, spelled_out, cancel)
+    expect meant.exit_code != 2
+
+    expect amend_drawn(filed, given, cancel)
+      == match given.first_where(each => each.refers_to is none and dependent.has(each.number)) {
+        some(first) => needs_refers_to(first.number)
+        none => meant
+      }
   })
 }

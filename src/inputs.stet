@@ -1,0 +1,36 @@
+// The command's rules for its files, beyond those of the library's types. A file has to say what
+// was meant, even where a caller of the library could rely on a default.
+import json { Json }
+import ./amendments { Amendment }
+import ./claims { Claim, ClaimNumber }
+import ./fees { Application, Office }
+
+// Reading is strict, since a misspelled field would otherwise leave a fee out of the bill.
+fn decode<T: Json + Owned>(source: [u8]) -> T fails json.Error { json.decode_strict<T>(source) }
+
+pub fn parse_office(source: [u8]) -> Office fails json.Error { decode<Office>(source) }
+
+pub fn parse_application(source: [u8]) -> Application fails json.Error {
+  decode<Application>(source)
+}
+
+pub data AmendmentFile {
+  amendment: Amendment,
+  bare_claims: List<ClaimNumber>,  // those that leave out `refers_to`, in the file's order
+}
+
+// An Amendment has [] for a `refers_to` that's left out, and this tells the two apart.
+data GivenClaims is Json { claims: List<GivenClaim> = [] }
+data GivenClaim { number: ClaimNumber, refers_to: List<Int>? }
+
+pub fn parse_amendment(source: [u8]) -> AmendmentFile fails json.Error {
+  amendment = decode<Amendment>(source)
+  given = json.decode<GivenClaims>(source).claims
+  bare_claims = given.filter(each => each.refers_to is none).map(each => each.number)
+  AmendmentFile { amendment, bare_claims }
+}
+
+// These claims haven't been checked, so their numbers may be repeated or out of order.
+pub spec fn has_references(claims: [Claim], number: Int) -> Bool {
+  any each in claims { each.number == number and each.refers_to.size > 0 }
+}
