@@ -19,6 +19,7 @@ None.
 9. Renumbering never changes a count or an amount.
 10. With `claims_per_page`, my bill is just what it would be had I worked out the claims' pages myself
     and written that count in.
+11. The command never shows me a bill that rests on references that I lost without saying so.
 
 ## Other rules
 - An office's method and prices are input, and the caller says whether a filing is late.
@@ -59,6 +60,9 @@ None.
 - Cancelling claim 0 or below is refused as cancelling a missing claim, and isn't a malformed file.
 - All the files are read before anything is refused, so a malformed one exits with 2 whatever else
   is wrong. A null in an amendment is malformed, as it is in an application.
+- A claim that needs `refers_to` needs it even if it's cancelled too, or all that it referred to is.
+  The first such claim in the amendment's file is named. If the application repeats a number, that
+  claim has references if any of its copies does.
 - A claim that `claims` gives never falls and has nothing struck. Its reference to a claim that goes,
   whether earlier or later, is to a missing claim.
 - A claim is `reworded` just when it refers to a different set of claims. So one that's replaced with

@@ -105,6 +105,10 @@ and those in a refusal, are the ones before any renumbering.
 | `renumber` | If true, the claims left become 1, 2, 3 and so on, and their references follow. |
 | `is_paid` | Whether the application's bill has been paid. |
 
+**A claim that replaces one with references has to give `refers_to`,** even if only its words change,
+or the amendment is malformed. `"refers_to": []` makes it independent. A new claim, or one that
+replaces an independent claim, may leave the field out.
+
 A claim that goes is struck from the references of every claim that `claims` doesn't give. One that
 loses all its references has `fallen`, and goes too. An old claim that stays is `reworded` if it now
 refers to a different set of claims, and otherwise `kept`. This isn't how `--savings` drops claims:

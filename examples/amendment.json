@@ -2,7 +2,7 @@
   "cancel": [5],
   "claims": [
     {"number": 3, "refers_to": [2, 1]},
-    {"number": 6},
+    {"number": 6, "refers_to": []},
     {"number": 8},
     {"number": 10, "refers_to": [6, 7, 8]}
   ],

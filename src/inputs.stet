@@ -34,3 +34,28 @@ pub fn parse_amendment(source: [u8]) -> AmendmentFile fails json.Error {
 pub spec fn has_references(claims: [Claim], number: Int) -> Bool {
   any each in claims { each.number == number and each.refers_to.size > 0 }
 }
+
+// Returns the first claim that would lose its references without the file saying so.
+pub fn AmendmentFile.first_silent_loss(self, application: Application) -> ClaimNumber? {
+  spec claims = application.claims
+  claim (result is none) == every number in @bare_claims { not has_references(claims, number) }
+  claim if result is some(first) {
+    any at in 0..@bare_claims.size {
+      @bare_claims[at] == first
+        and has_references(claims, first)
+        and every number in @bare_claims[..at] { not has_references(claims, number) }
+    }
+  }
+
+  if @bare_claims.is_empty() { return none }
+  var dependent = Set<Int>()
+  for done, each in application.claims {
+    invariant every number: Int {
+      dependent.has(number) == has_references(claims[..done], number)
+    }
+
+    if not each.refers_to.is_empty() { dependent.add(each.number) }
+  }
+
+  @bare_claims.first_where(number => dependent.has(number))
+}

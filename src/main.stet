@@ -9,7 +9,7 @@ import cli
 import io
 import json
 import system
-import ./amendments { amend }
+import ./amendments { Amendment, amend }
 import ./fees { Application, Office }
 import ./inputs { AmendmentFile, has_references }
 import ./report
@@ -32,6 +32,15 @@ type Failure = refused(Text) | bad_input(Text) | write_failed(Text)
 fn read_file<T: Owned>(file: cli.File, parse: fn([u8]) -> T fails json.Error) -> T {
   source = io.read(file.path()) catch e { fail Failure.bad_input("{e}") }
   parse(source) catch e { fail Failure.bad_input("{file.path()}: {e}") }
+}
+
+fn read_amendment(file: cli.File, application: Application) -> Amendment {
+  written = read_file(file, inputs.parse_amendment)
+  number = written.first_silent_loss(application) else return written.amendment
+  fail Failure.bad_input(
+    "{file.path()}: claim {number} needs refers_to, since it replaces a claim with references. "
+      + "Write [] to make it independent"
+  )
 }
 
 fn run(options: Options) {
@@ -82,12 +91,12 @@ fn run(options: Options) {
 
   office = read_file(options.office, inputs.parse_office)
   application = read_file(options.application, inputs.parse_application)
-  amendment_file = options.amend.map(file => read_file(file, inputs.parse_amendment))
+  amendment = options.amend.map(file => read_amendment(file, application))
   var quote = fees.quote(office, application) catch refusal { fail Failure.refused("{refusal}") }
 
   var changes = ""
-  if amendment_file is some(written) {
-    amended = amend(quote, written.amendment) catch refusal { fail Failure.refused("{refusal}") }
+  if amendment is some(edits) {
+    amended = amend(quote, edits) catch refusal { fail Failure.refused("{refusal}") }
     changes = "\n" + report.amendment_report(amended)
     quote = amended.quote
   }

@@ -426,8 +426,14 @@ test "a refused amendment exits with 1, and names the claim at fault" with scena
       ),
       (`{"cancel": [8]}`, "claim 8 is cancelled, but isn't in the application"),
       (`{"cancel": [0]}`, "claim 0 is cancelled, but isn't in the application"),
-      (`{"cancel": [9], "claims": [{"number": 9}]}`, "claim 9 is both cancelled and replaced"),
-      (`{"claims": [{"number": 4}, {"number": 2}]}`, "claim 2 is listed twice or out of order"),
+      (
+        `{"cancel": [9], "claims": [{"number": 9, "refers_to": []}]}`,
+        "claim 9 is both cancelled and replaced",
+      ),
+      (
+        `{"claims": [{"number": 4, "refers_to": []}, {"number": 2, "refers_to": []}]}`,
+        "claim 2 is listed twice or out of order",
+      ),
     )
 
     expect amend_with_gaps(amendment, each("", "--savings")) == failure(1, message)
