@@ -733,3 +733,19 @@ test "leaving out refers_to is malformed just where it would lose references" (
       }
   })
 }
+
+test "--amend can be given only once, however it's written" with scenarios {
+  with_examples(() => {
+    write_file("first", `{"cancel": [7]}`)
+    write_file("second", `{"cancel": [6]}`)
+    write_file("lamp", lamp.replace("[5]", each("[5]", "[6]")))
+    arguments = each(
+      "--amend first --amend second office lamp",
+      "--amend first --amend first office lamp",
+      "--amend=first office --savings lamp --amend=second",
+      "--amend missing --amend first --amend=second office lamp",
+    )
+
+    expect run_command(arguments) == failure(2, "--amend was given twice (see --help)")
+  })
+}
