@@ -19,7 +19,8 @@ None.
 9. Renumbering never changes a count or an amount.
 10. With `claims_per_page`, my bill is just what it would be had I worked out the claims' pages myself
     and written that count in.
-11. The command never shows me a bill that rests on references that I lost without saying so.
+11. The command never shows me a bill that rests on a dropped amendment, or on references that I lost
+    without saying so.
 
 ## Other rules
 - An office's method and prices are input, and the caller says whether a filing is late.

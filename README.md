@@ -92,7 +92,8 @@ This prints the counts and the bill for the amended application, and then what c
     Costs more      528.00
 
 If the total didn't rise, the last line is `Saves`. `Becomes` and `Refers to` are in final numbers,
-and so is the table that `--savings` adds for the amended application.
+and so is the table that `--savings` adds for the amended application. Giving `--amend` more than once
+is a wrong argument, even with the same file, so put all of your changes in one amendment.
 
 Every field of **an amendment** ([example](examples/amendment.json)) is optional. Its claim numbers,
 and those in a refusal, are the ones before any renumbering.

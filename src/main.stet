@@ -123,7 +123,8 @@ fn main() -> u8 {
   // Apart from the help, all that's printed comes from `run`, and so follows a quote.
   claim never uses Stdout except [run, cli.read, cli.report]
 
-  options = cli.read<Options>("claim-fees") catch e { return cli.report(e) }
+  // Otherwise only the last of several amendments would be priced.
+  options = cli.read<Options>("claim-fees", reject_repeats: true) catch e { return cli.report(e) }
   run(options) catch failure {
     return match failure {
       :refused(message) => report_error(1, message)
