@@ -749,3 +749,33 @@ test "--amend can be given only once, however it's written" with scenarios {
     expect run_command(arguments) == failure(2, "--amend was given twice (see --help)")
   })
 }
+
+const example_late_fee = `"late": {"flat": 150, "percent": 10},`
+
+test "a late application needs an office that gives late, whatever else is asked or refused"
+    with scenarios {
+  with_examples(() => {
+    write_file("office", office.replace(example_late_fee, ""))
+    write_file("lamp", lamp.replace("[5]", each("[5]", "[6]")))
+    write_file("amendment", each(`{"is_paid": true}`, `{"cancel": [8]}`))
+    flags = each("", "--savings", "--amend amendment")
+    expect run_command("{flags} office lamp")
+      == failure(2, `office: "late": is needed, since the application is late`)
+  })
+}
+
+test "an office that charges no late fee says so with an empty late, or zeros" with scenarios {
+  with_examples(() => {
+    free = each(`"late": {},`, `"late": {"flat": 0, "percent": 0},`, `"l\u0061te": {},`)
+    expect figures(office.replace(example_late_fee, free).replace(": 300", ": 300.50"), lamp)
+      == "7 3 1 9 101 300.50 400.00 500.00 800.00 400.00 0.00 1,440.30 960.20"
+  })
+}
+
+test "a filing that's on time needs no late" with scenarios {
+  with_examples(() => {
+    on_time = lamp.replace(",\n  \"is_late\": true", each("", `, "is_late": false`))
+    expect figures(office.replace(example_late_fee, ""), on_time)
+      == "7 3 1 9 101 300.00 400.00 500.00 800.00 400.00 0.00 1,440.00 960.00"
+  })
+}
