@@ -3,12 +3,20 @@
 import json { Json }
 import ./amendments { Amendment }
 import ./claims { Claim, ClaimNumber }
-import ./fees { Application, Office }
+import ./fees { Application, LateFee, Office }
 
 // Reading is strict, since a misspelled field would otherwise leave a fee out of the bill.
 fn decode<T: Json + Owned>(source: [u8]) -> T fails json.Error { json.decode_strict<T>(source) }
 
-pub fn parse_office(source: [u8]) -> Office fails json.Error { decode<Office>(source) }
+pub data OfficeFile { office: Office, gives_late: Bool }
+
+// An Office has a fee of nothing for a `late` that's left out, and this tells the two apart.
+data GivenLateFee is Json { late: LateFee? }
+
+pub fn parse_office(source: [u8]) -> OfficeFile fails json.Error {
+  office = decode<Office>(source)
+  OfficeFile { office, gives_late: json.decode<GivenLateFee>(source).late is not none }
+}
 
 pub fn parse_application(source: [u8]) -> Application fails json.Error {
   decode<Application>(source)

@@ -10,8 +10,8 @@ import io
 import json
 import system
 import ./amendments { Amendment, amend }
-import ./fees { Application, Office }
-import ./inputs { AmendmentFile, has_references }
+import ./fees { Application }
+import ./inputs { AmendmentFile, OfficeFile, has_references }
 import ./report
 
 // Works out the fees for filing a patent application.
@@ -56,8 +56,10 @@ fn run(options: Options) {
   claim fees.quote.calls.size <= if options.amend is none { 1 } else { 2 }
   claim before fees.quote(rules, filed) {
     fees.quote returned _
-      or (read_file<Office>(options.office, _) returned rules
-        and read_file<Application>(options.application, _) returned filed)
+      or (read_file<Application>(options.application, _) returned filed
+        and any read_file<OfficeFile>(file, _) returned written {
+          file == options.office and written.office == rules
+        })
   }
 
   // It's amended only when that's asked for, and by just what was read from the third file.
@@ -67,6 +69,11 @@ fn run(options: Options) {
       and any read_file<AmendmentFile>(file, _) returned written {
         options.amend == file and written.amendment == edits
       }
+  }
+
+  // A late filing is never priced, or even refused, unless the office's file gives its late fee.
+  claim before fees.quote(_, filed) {
+    every read_file<OfficeFile>(_, _) returned written { written.gives_late or not filed.is_late }
   }
 
   // No claim loses its references unless the amendment says so. That's settled before any refusal.
@@ -89,10 +96,12 @@ fn run(options: Options) {
 
   claim before report.savings_report(shown) { report.bill_report(shown) called }
 
-  office = read_file(options.office, inputs.parse_office)
+  office_file = read_file(options.office, inputs.parse_office)
   application = read_file(options.application, inputs.parse_application)
   amendment = options.amend.map(file => read_amendment(file, application))
-  var quote = fees.quote(office, application) catch refusal { fail Failure.refused("{refusal}") }
+  var quote = fees.quote(office_file.office, application) catch refusal {
+    fail Failure.refused("{refusal}")
+  }
 
   var changes = ""
   if amendment is some(edits) {
