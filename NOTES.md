@@ -19,8 +19,8 @@ None.
 9. Renumbering never changes a count or an amount.
 10. With `claims_per_page`, my bill is just what it would be had I worked out the claims' pages myself
     and written that count in.
-11. The command never shows me a bill that rests on a dropped amendment, or on references that I lost
-    without saying so.
+11. The command never shows me a bill that rests on a dropped amendment, on references that I lost
+    without saying so, or on a late fee that the office's file doesn't give.
 
 ## Other rules
 - An office's method and prices are input, and the caller says whether a filing is late.
@@ -41,6 +41,7 @@ None.
   the pages of the claims that are left, as rule 6 needs, so it can include a fall in the size fee.
 - Each saving is for one claim's drop alone, so they can't be added.
 - A field that the command doesn't know is an error.
+- A late application needs the office's `late` even for a paid amendment, which adds no late fee.
 
 ### Pages
 - With `claims_per_page`, the claims' pages are the number of claims divided by it, rounded up. Each

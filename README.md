@@ -46,7 +46,8 @@ so write `claims` in once you have the typeset count. The estimate follows the c
 includes any size fee that goes with the dropped claims' pages, and an amendment is priced for the
 pages of the claims that it leaves. A count that's written in stays as it is.
 
-**An office** ([example](examples/office.json), with made-up prices) needs only the first two.
+**An office** ([example](examples/office.json), with made-up prices) needs only the first two, and `late`
+if the application is late.
 
 | Field | Meaning |
 |-|-|
@@ -54,7 +55,7 @@ pages of the claims that it leaves. A count that's written in stays as it is.
 | `filing` | The basic fee. |
 | `excess_claims`, `excess_independent`, `size` | Tiers, for chargeable claims, independent claims and pages. A tier charges `price` for each item after the first `above`, up to the next tier. With `per`, that's for each block of so many, or part of one. |
 | `alternatives` | Charged once, if any claim has alternatives. |
-| `late` | A `flat` amount, plus a `percent` of the other fees. |
+| `late` | A `flat` amount, plus a `percent` of the other fees. An office that charges nothing writes `{}`, or zeros. |
 | `discounts` | The percentage off for `small` and for `micro` applicants. |
 
 | Method | A claim with alternatives counts as | One that builds on a single claim counts as |

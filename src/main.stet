@@ -29,17 +29,20 @@ Options is cli.Cli {
 // The ways that a run can fail. Each one holds the message for the user.
 type Failure = refused(Text) | bad_input(Text) | write_failed(Text)
 
+fn malformed(file: cli.File, reason: Str) -> Failure { :bad_input("{file.path()}: {reason}") }
+
 fn read_file<T: Owned>(file: cli.File, parse: fn([u8]) -> T fails json.Error) -> T {
   source = io.read(file.path()) catch e { fail Failure.bad_input("{e}") }
-  parse(source) catch e { fail Failure.bad_input("{file.path()}: {e}") }
+  parse(source) catch e { fail malformed(file, "{e}") }
 }
 
 fn read_amendment(file: cli.File, application: Application) -> Amendment {
   written = read_file(file, inputs.parse_amendment)
   number = written.first_silent_loss(application) else return written.amendment
-  fail Failure.bad_input(
-    "{file.path()}: claim {number} needs refers_to, since it replaces a claim with references. "
-      + "Write [] to make it independent"
+  fail malformed(
+    file,
+    "claim {number} needs refers_to, since it replaces a claim with references. "
+      + "Write [] to make it independent",
   )
 }
 
@@ -98,6 +101,10 @@ fn run(options: Options) {
 
   office_file = read_file(options.office, inputs.parse_office)
   application = read_file(options.application, inputs.parse_application)
+  if application.is_late and not office_file.gives_late {
+    fail malformed(options.office, `"late": is needed, since the application is late`)
+  }
+
   amendment = options.amend.map(file => read_amendment(file, application))
   var quote = fees.quote(office_file.office, application) catch refusal {
     fail Failure.refused("{refusal}")

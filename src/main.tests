@@ -143,10 +143,12 @@ test "one large applicant in the file costs the discount, wherever they're liste
 
 test "an office charges no fee and gives no discount that it leaves out" with scenarios {
   with_examples(() => {
-    optional = each("", `, "late": {}, "discounts": {}`)
+    (optional, is_late) =
+      each(("", "false"), (`, "late": {}`, "true"), (`, "late": {}, "discounts": {}`, "true"))
+
     expect figures(
       `{"method": "each_once", "filing": 12.34` + optional + "}",
-      lamp.replace("small", "micro"),
+      lamp.replace("small", "micro").replace("true", is_late),
     ) == "7 3 1 7 101 12.34 0.00 0.00 0.00 0.00 0.00 0.00 12.34"
   })
 }
