@@ -781,3 +781,36 @@ test "a filing that's on time needs no late" with scenarios {
       == "7 3 1 9 101 300.00 400.00 500.00 800.00 400.00 0.00 1,440.00 960.00"
   })
 }
+
+const in_quotes = "must be a number without quotes"
+const too_many_decimals = "must have at most 2 digits after the point"
+
+test "a price or a percentage with a third digit after its point is malformed" with scenarios {
+  with_examples(() => {
+    expect run_changed(": 300", each(": 1.500", ": 0.000", ": 1.500e3"))
+      == failure(2, `office: "filing": ` + too_many_decimals)
+    expect run_changed(": 60", ": 60.000")
+      == failure(2, `office: "discounts.small": ` + too_many_decimals)
+  })
+}
+
+test "a number in quotes is malformed, however large" with scenarios {
+  with_examples(() => {
+    expect run_changed(": 300", each(`: "1.500"`, `: "300"`, `: "\u0033"`))
+      == failure(2, `office: "filing": ` + in_quotes)
+    expect run_changed(`"claims": 3`, `"claims_per_page": "9007199254740993"`)
+      == failure(2, `lamp: "pages.claims_per_page": ` + in_quotes)
+    expect amend_lamp("\u{feff} " + `{"cancel": [2, "-9007199254740993"]}`)
+      == failure(2, `amendment: "cancel[1]": ` + in_quotes)
+  })
+}
+
+test "up to two decimals are good, and so are large numbers and escaped words" with scenarios {
+  with_examples(() => {
+    price = each("1.5", "1.50", "15e-1", "0.15e1", "1.50e000")
+    expect figures(
+      office.replace("300", price).replace(`"direct`, `"\u0064irect`),
+      lamp.replace(`"claims": 3`, `"\u0063laims_per_page": 9007199254740993`),
+    ) == "7 3 1 9 99 1.50 400.00 500.00 800.00 0.00 320.15 1,212.99 808.66"
+  })
+}
