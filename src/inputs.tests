@@ -1,0 +1,71 @@
+import ./amendments { Amendment }
+import ./fees { Application, Office }
+
+// One of a file's numbers, and the text on either side of it.
+data Site { path: Text, before: Text, number: Text, after: Text }
+
+// Lists a value's numbers in the order that they're written, each with its path.
+fn numbers_in(node: json.Node, path: Str) -> List<(Text, Text)> {
+  var found = List<(Text, Text)>()
+  match node.value() {
+    :number(number) => found.push((path, number))
+    :list(items) => for at, item in items.list() { found += numbers_in(item, "{path}[{at}]") }
+    :object(members) => for member in members {
+      found += numbers_in(member.value, "{path}.{member.name}".trim_prefix("."))
+    }
+    else => {}
+  }
+
+  found
+}
+
+// No field's name has a digit, so each number is the first thing like it after the one before.
+fn sites_in(file: Str) -> List<Site> {
+  var sites = List<Site>(), end = 0
+  for (path, number) in numbers_in(json.parse(file).root(), "") {
+    start = end + (file[end..].find_bytes(number) else panic("it's in the file"))
+    end = start + number.size
+    sites.push(Site { path, before: file[..start], number, after: file[end..] })
+  }
+
+  sites
+}
+
+type Zeros = Int where 1 <= it <= 20
+
+fn bad_spellings(number: Str, zeros: Zeros) -> List<Text> {
+  padded = number + (if number.has('.') { "" } else { ".00" }) + "0".repeat(zeros)
+  escaped = number.bytes.map(byte => `\u` + Int(byte).hex(4)).join("")
+  quoted: List<Text> = [number, padded, escaped, "9007199254740993", "-9007199254740993"]
+  quoted.map(each => "\"{each}\"") + [padded, padded + "e0"]
+}
+
+// Expects that the value's file is read, and that it isn't once any one number is badly written.
+fn check_numbers<T: Json>(value: T, zeros: Zeros, parse: fn(Str) -> T fails json.Error) {
+  compact = json.encode(value)
+  for file in [compact, "\u{feff}\n" + json.pretty(compact)] {
+    expect json.encode(parse(file)) == compact
+    for site in sites_in(file) {
+      for spelling in bad_spellings(site.number, zeros) {
+        _ = parse(site.before + spelling + site.after) catch e {
+          expect e.path == site.path
+          continue
+        }
+
+        panic("{site.path} was accepted as {spelling}")
+      }
+    }
+  }
+}
+
+test "any badly written number in an office is named" (office: Office, zeros: Zeros) {
+  check_numbers(office, zeros, file => parse_office(file).office)
+}
+
+test "any badly written number in an application is named" (filed: Application, zeros: Zeros) {
+  check_numbers(filed, zeros, file => parse_application(file))
+}
+
+test "any badly written number in an amendment is named" (amendment: Amendment, zeros: Zeros) {
+  check_numbers(amendment, zeros, file => parse_amendment(file).amendment)
+}
