@@ -20,7 +20,8 @@ None.
 10. With `claims_per_page`, my bill is just what it would be had I worked out the claims' pages myself
     and written that count in.
 11. The command never shows me a bill that rests on a dropped amendment, on references that I lost
-    without saying so, or on a late fee that the office's file doesn't give.
+    without saying so, on a late fee that the office's file doesn't give, or on a number that's in
+    quotes or has too many decimals.
 
 ## Other rules
 - An office's method and prices are input, and the caller says whether a filing is late.
@@ -41,6 +42,8 @@ None.
   the pages of the claims that are left, as rule 6 needs, so it can include a fall in the size fee.
 - Each saving is for one claim's drop alone, so they can't be added.
 - A field that the command doesn't know is an error.
+- A price or a percentage may have an exponent. It's the digits written after the point that count,
+  so `1.5e3` is 1,500 and `1.500e3` is malformed.
 - A late application needs the office's `late` even for a paid amendment, which adds no late fee.
 
 ### Pages

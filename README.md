@@ -26,6 +26,10 @@ For 20,000 claims that's about 5 seconds, or 20 if each has 100 alternatives. Th
 memory, and can be far larger than the application: a chain of 20,000 claims with a gap after each
 number prints 1.3 GB, and needs twice that.
 
+**In every file, numbers are written without quotes,** whatever their size. A price or a percentage
+has at most two digits after its point, even if they're zeros. So `1500`, `1.5` and `1.50` are good,
+but `"1500"` and `1.500` are malformed, and the message names the field.
+
 **An application** ([example](examples/lamp.json)) has these fields, and `is_late` is optional.
 
 | Field | Meaning |

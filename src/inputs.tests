@@ -36,8 +36,13 @@ type Zeros = Int where 1 <= it <= 20
 fn bad_spellings(number: Str, zeros: Zeros) -> List<Text> {
   padded = number + (if number.has('.') { "" } else { ".00" }) + "0".repeat(zeros)
   escaped = number.bytes.map(byte => `\u` + Int(byte).hex(4)).join("")
-  quoted: List<Text> = [number, padded, escaped, "9007199254740993", "-9007199254740993"]
-  quoted.map(each => "\"{each}\"") + [padded, padded + "e0"]
+  [padded, padded + "e0", json.quote(number), json.quote(padded), "\"{escaped}\""]
+}
+
+// Returns the path that's reported when the number is written this way, or none if it's accepted.
+fn Site.fault_with<T>(self, spelling: Str, parse: fn(Str) -> T fails json.Error) -> Text? {
+  _ = parse(@before + spelling + @after) catch e { return e.path }
+  none
 }
 
 // Expects that the value's file is read, and that it isn't once any one number is badly written.
@@ -47,12 +52,13 @@ fn check_numbers<T: Json>(value: T, zeros: Zeros, parse: fn(Str) -> T fails json
     expect json.encode(parse(file)) == compact
     for site in sites_in(file) {
       for spelling in bad_spellings(site.number, zeros) {
-        _ = parse(site.before + spelling + site.after) catch e {
-          expect e.path == site.path
-          continue
-        }
+        expect site.fault_with(spelling, parse) == site.path
+      }
 
-        panic("{site.path} was accepted as {spelling}")
+      // Another value may be wrong in itself, as by putting tiers out of order. That comes first.
+      for large in ["9007199254740993", "-9007199254740993"] {
+        expect site.fault_with(json.quote(large), parse)
+          == (site.fault_with(large, parse) else site.path)
       }
     }
   }

@@ -800,6 +800,8 @@ test "a number in quotes is malformed, however large" with scenarios {
       == failure(2, `office: "filing": ` + in_quotes)
     expect run_changed(`"claims": 3`, `"claims_per_page": "9007199254740993"`)
       == failure(2, `lamp: "pages.claims_per_page": ` + in_quotes)
+
+    write_file("lamp", lamp)
     expect amend_lamp("\u{feff} " + `{"cancel": [2, "-9007199254740993"]}`)
       == failure(2, `amendment: "cancel[1]": ` + in_quotes)
   })
