@@ -438,14 +438,17 @@ test "a refused amendment exits with 1, and names the claim at fault" with scena
       ),
     )
 
-    expect amend_with_gaps(amendment, each("", "--savings")) == failure(1, message)
+    expect amend_with_gaps(amendment, each("", "--savings")) == failure(1, "amendment: {message}")
   })
 }
 
-test "a refused application can't be amended, even to cancel the claim at fault" with scenarios {
+test "a refused application is named, and can't be amended even to mend it" with scenarios {
   with_examples(() => {
     write_file("lamp", lamp.replace("[5]", "[6]"))
-    expect amend_lamp(`{"cancel": [6]}`) == failure(1, "claim 6 refers to itself")
+    amendment =
+      each(`{"cancel": [6]}`, `{"claims": [{"number": 6, "refers_to": [5]}]}`, `{"cancel": [8]}`)
+
+    expect amend_lamp(amendment) == failure(1, "lamp: claim 6 refers to itself")
   })
 }
 
