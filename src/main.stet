@@ -10,6 +10,7 @@ import io
 import json
 import system
 import ./amendments { Amendment, amend }
+import ./claims { is_sound }
 import ./fees { Application }
 import ./inputs { AmendmentFile, OfficeFile, has_references }
 import ./report
@@ -27,9 +28,14 @@ Options is cli.Cli {
 }
 
 // The ways that a run can fail. Each one holds the message for the user.
-type Failure = refused(Text) | bad_input(Text) | write_failed(Text)
+type Failure =
+  | refused(at_fault: cli.File?, Text)  // The file's name, if any, goes before the message.
+  | bad_input(Text)
+  | write_failed(Text)
 
-fn malformed(file: cli.File, reason: Str) -> Failure { :bad_input("{file.path()}: {reason}") }
+fn in_file(file: cli.File, message: Str) -> Text { "{file.path()}: {message}" }
+
+fn malformed(file: cli.File, reason: Str) -> Failure { :bad_input(in_file(file, reason)) }
 
 fn read_file<T: Owned>(file: cli.File, parse: fn([u8]) -> T fails json.Error) -> T {
   source = io.read(file.path()) catch e { fail Failure.bad_input("{e}") }
@@ -52,7 +58,7 @@ fn run(options: Options) {
   claim before io.with_stdout(_) { options.amend is none or amend returned _ }
   claim never uses Stdout except [io.with_stdout]
   claim succeeds == io.with_stdout returned _
-  claim (fails Failure.refused(_)) == (fees.quote failed or amend failed)
+  claim (fails Failure.refused(_, _)) == (fees.quote failed or amend failed)
   claim (fails Failure.write_failed(_)) == io.with_stdout failed
 
   // The quote is for just what was read from the two files. The only other one is `amend`'s.
@@ -88,6 +94,19 @@ fn run(options: Options) {
     }
   }
 
+  // With an amendment, a refusal blames the application just if that would be refused by itself.
+  claim if fails Failure.refused(at_fault, _) {
+    any read_file<Application>(_, _) returned filed {
+      if options.amend is none {
+        at_fault is none
+      } else if is_sound(filed.claims) {
+        at_fault == options.amend
+      } else {
+        at_fault == options.application
+      }
+    }
+  }
+
   // The bill and the savings are for the amended application, if there is one.
   claim before report.bill_report(shown) {
     if options.amend is none {
@@ -107,12 +126,12 @@ fn run(options: Options) {
 
   amendment = options.amend.map(file => read_amendment(file, application))
   var quote = fees.quote(office_file.office, application) catch refusal {
-    fail Failure.refused("{refusal}")
+    fail Failure.refused(none, "{refusal}")
   }
 
   var changes = ""
   if amendment is some(edits) {
-    amended = amend(quote, edits) catch refusal { fail Failure.refused("{refusal}") }
+    amended = amend(quote, edits) catch refusal { fail Failure.refused(none, "{refusal}") }
     changes = "\n" + report.amendment_report(amended)
     quote = amended.quote
   }
@@ -132,7 +151,7 @@ fn main() -> u8 {
   // Once the arguments are read, the exit code says how the run ended.
   claim after cli.read<Options>(_, _, _, _, _) returned _ { run called }
   claim if run returned _ { result == 0 }
-  claim if run failed Failure.refused(_) { result == 1 }
+  claim if run failed Failure.refused(_, _) { result == 1 }
   claim if run failed Failure.bad_input(_) { result == 2 }
   claim if run failed Failure.write_failed(_) { result == 3 }
 
@@ -143,7 +162,8 @@ fn main() -> u8 {
   options = cli.read<Options>("claim-fees", reject_repeats: true) catch e { return cli.report(e) }
   run(options) catch failure {
     return match failure {
-      :refused(message) => report_error(1, message)
+      :refused(none, message) => report_error(1, message)
+      :refused(some(file), message) => report_error(1, in_file(file, message))
       :bad_input(message) => report_error(2, message)
       :write_failed(message) => report_error(3, message)
     }
