@@ -22,6 +22,7 @@ None.
 11. The command never shows me a bill that rests on a dropped amendment, on references that I lost
     without saying so, on a late fee that the office's file doesn't give, or on a number that's in
     quotes or has too many decimals.
+12. With `--amend`, a refusal names the file that's at fault.
 
 ## Other rules
 - An office's method and prices are input, and the caller says whether a filing is late.

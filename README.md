@@ -127,6 +127,9 @@ An amendment is refused if the application is, or if it:
 - adds a claim whose number isn't above all of the application's;
 - gives claims that would be refused in the amended application. A claim that goes is missing there.
 
+The refusal names the file at fault, as in `lamp.json: claim 6 refers to itself`. That's the
+application if it would be refused by itself, and otherwise the amendment.
+
 Offices refund nothing, so with `is_paid` the last line is `Due now`. That's the sum of the rises in
 the excess claims, excess independent claims, alternatives and size fees, less the discount on that
 sum. A fall in one fee offsets nothing, and no late fee is added. `--savings` still shows how far the

@@ -126,12 +126,13 @@ fn run(options: Options) {
 
   amendment = options.amend.map(file => read_amendment(file, application))
   var quote = fees.quote(office_file.office, application) catch refusal {
-    fail Failure.refused(none, "{refusal}")
+    at_fault: cli.File? = if options.amend is none { none } else { options.application }
+    fail Failure.refused(at_fault, "{refusal}")
   }
 
   var changes = ""
   if amendment is some(edits) {
-    amended = amend(quote, edits) catch refusal { fail Failure.refused(none, "{refusal}") }
+    amended = amend(quote, edits) catch refusal { fail Failure.refused(options.amend, "{refusal}") }
     changes = "\n" + report.amendment_report(amended)
     quote = amended.quote
   }
