@@ -77,3 +77,22 @@ draft 10000 > draft.json
 "$PROGRAM" --savings per_page.json draft.json > out
 expect_line '9001 1 334.00 9001-10000'
 expect_line '10000 1 1.00 10000'
+
+# A slip in the last of a million claims is still found and named.
+expect_malformed() {
+  message=$1
+  shift
+  code=0
+  "$PROGRAM" "$@" > out 2> err || code=$?
+  [ "$code" = 2 ] && [ ! -s out ] && grep -qF -- "$message" err ||
+    { echo "expected exit code 2 and '$message', but got $code: $(cat err)"; exit 1; }
+}
+
+draft 1000000 > draft.json
+sed 's/"number": 1000000/"number": "9007199254740993"/' draft.json > quoted.json
+expect_malformed 'quoted.json: "claims[999999].number": must be a number without quotes' \
+  office.json quoted.json
+
+sed 's/, "applicants": \["large"\]//; s/, "refers_to": \[999999\]//' draft.json > amendment.json
+expect_malformed 'amendment.json: claim 1000000 needs refers_to' \
+  --amend amendment.json office.json draft.json
