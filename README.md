@@ -180,6 +180,9 @@ fn main() {
 `Pages` and `PageChanges` take `claims_per_page` too, as in `Pages { description: 12, claims_per_page: 3 }`.
 `pages.total(quote.tally.claims)` gives the number of pages in all.
 
+The rules on quotes, decimals and leaving out `late` or `refers_to` are for the command's files. The
+library takes a missing `late` as no fee, and a missing `refers_to` as an independent claim.
+
 To use it in another project, run `stet add DIR/src firm/fees` there, where DIR is this folder and
 `firm` is any scope that you like. The imports are then `firm/fees`, `firm/fees/claims`,
 `firm/fees/savings`, `firm/fees/scales` and `firm/fees/amendments`. `Outcome` and `Conflict` are in
@@ -246,6 +249,11 @@ by a lack of memory or a closed pipe.
 - It prices just the office, the application and the amendment that it read. With `--amend`, the bill
   and the savings are for the amended application.
 - It prints no bill if it can't read a file, or if the application or the amendment is refused.
+- It neither prices nor refuses a late application if the office's file was found to leave out `late`,
+  or an amendment if a claim that replaces one with references was found to leave out `refers_to`.
+  Finding which fields a file leaves out is only tested.
+- With `--amend`, a refusal blames the application if that would be refused by itself, and otherwise
+  the amendment. Without it, a refusal blames no file. Printing the file's name is only tested.
 - Once its arguments are accepted, it exits with 1 for a refusal, 2 for a file that's unreadable or
   malformed, and 3 if writing the output fails. It exits with 0 only if the writing succeeds.
 - No input can make this project's code reach outside a list.
@@ -253,6 +261,9 @@ by a lack of memory or a closed pipe.
 ## What's only tested
 
 - Reading the JSON: its defaults, the fields that it needs, and that an unknown one is an error.
+- That a number in quotes, or with a third digit after its point, is malformed and its field is named.
+  Each number of generated offices, applications and amendments is tried in several bad spellings.
+- That a second `--amend` is a wrong argument.
 - The tables: that they're all printed in full, which number goes on which line, the counts' digits,
   and the ranges of dropped claims and of references.
 - The messages, the exit codes for a wrong argument and a closed pipe, and that a failed write is
@@ -269,6 +280,7 @@ by a lack of memory or a closed pipe.
   panics, and doesn't get a Refusal.
 - That a position or a list that's passed to `left_without` or `tally_of` fits the claims. A caller of
   the library that gets this wrong panics.
-- Six things that the code assumes, and would panic on: that two divisors aren't zero, that a
-  subtraction doesn't go below zero, that each of a quote's claims has a saving, and that the checked
-  references of an amended claim can be renumbered, and can be printed as claim numbers.
+- Seven things that the code assumes, and would panic on: that two divisors aren't zero, that a
+  subtraction doesn't go below zero, that each of a quote's claims has a saving, that the checked
+  references of an amended claim can be renumbered, and can be printed as claim numbers, and that
+  a string's escapes are valid in a file that has been read.
