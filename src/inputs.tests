@@ -64,14 +64,18 @@ fn check_numbers<T: Json>(value: T, zeros: Zeros, parse: fn(Str) -> T fails json
   }
 }
 
+// A file is read again for each of its numbers, so long lists would be slow.
+type ShortApplication = Application where it.claims.size <= 4
+type ShortAmendment = Amendment where it.claims.size <= 4 and it.cancel.size <= 4
+
 test "any badly written number in an office is named" (office: Office, zeros: Zeros) {
   check_numbers(office, zeros, file => parse_office(file).office)
 }
 
-test "any badly written number in an application is named" (filed: Application, zeros: Zeros) {
-  check_numbers(filed, zeros, file => parse_application(file))
+test "any badly written number in an application is named" (filed: ShortApplication, zeros: Zeros) {
+  check_numbers<Application>(filed, zeros, file => parse_application(file))
 }
 
-test "any badly written number in an amendment is named" (amendment: Amendment, zeros: Zeros) {
-  check_numbers(amendment, zeros, file => parse_amendment(file).amendment)
+test "any badly written number in an amendment is named" (amendment: ShortAmendment, zeros: Zeros) {
+  check_numbers<Amendment>(amendment, zeros, file => parse_amendment(file).amendment)
 }
