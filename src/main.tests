@@ -1,10 +1,13 @@
 // These tests run the real main on a simulated machine.
 import json { Json }
-import server/scenarios { CommandResult, run_command, start_command, write_file }
+import server/scenarios { CommandResult, run_command, start_command }
 
-const office: Str = embed "../examples/office.json"
+const example_office: Str = embed "../examples/office.json"
 const lamp: Str = embed "../examples/lamp.json"
 const lamp_amendment: Str = embed "../examples/amendment.json"
+
+// Its claim 6 refers to itself.
+const refused_lamp: Text = lamp.replace("[5]", "[6]")
 
 const lamp_bill = """
   Claims                            7
@@ -24,15 +27,30 @@ const lamp_bill = """
 
   """
 
-fn with_examples(scene: fn()) {
-  scenarios.run(main, autostart: false, files: [("office", office), ("lamp", lamp)], scene)
+// Runs `scene` on a new machine that has just these files, each given as its name and its text.
+fn with_files(files: [(Str, [u8])], scene: fn()) {
+  scenarios.run(main, autostart: false, files: files, scene)
 }
 
-// Runs the command with one piece of text replaced in whichever example has it.
-fn run_changed(from: Str, to: Str) -> CommandResult {
-  write_file("office", office.replace(from, to))
-  write_file("lamp", lamp.replace(from, to))
-  run_command("office lamp")
+// Runs the command once, with these texts in files named office, application and amendment.
+// `--amend` is given if there's an amendment.
+fn run_on(office: Str, application: Str, amendment: Str? = none, flags: Str = "") -> CommandResult {
+  var files: List<(Str, [u8])> = [("office", office), ("application", application)]
+  var arguments = "office application"
+  if amendment is some(text) {
+    files.push(("amendment", text))
+    arguments = "--amend amendment {arguments}"
+  }
+
+  var result = CommandResult {}
+  with_files(files, () => { result = run_command("{flags} {arguments}") })
+  result
+}
+
+// Expects that a run succeeded, and returns the last word of each line, such as its amount.
+fn figures(result: CommandResult) -> Text {
+  expect result.exit_code == 0 and result.stderr == ""
+  result.stdout.lines().filter_map(line => line.words().last()).join(" ")
 }
 
 fn failure(exit_code: u8, message: Str) -> CommandResult {
@@ -40,9 +58,7 @@ fn failure(exit_code: u8, message: Str) -> CommandResult {
 }
 
 test "the bill is printed" with scenarios {
-  with_examples(() => {
-    expect run_command("office lamp") == CommandResult { stdout: lamp_bill }
-  })
+  expect run_on(example_office, lamp) == CommandResult { stdout: lamp_bill }
 }
 
 const lamp_savings = """
@@ -58,150 +74,130 @@ const lamp_savings = """
   """
 
 test "--savings adds a row for each claim" with scenarios {
-  with_examples(() => {
-    expect run_command("--savings office lamp")
-      == CommandResult { stdout: "{lamp_bill}\n{lamp_savings}" }
-  })
+  expect run_on(example_office, lamp, flags: "--savings")
+    == CommandResult { stdout: "{lamp_bill}\n{lamp_savings}" }
 }
 
 test "refused claims exit with 1, and get no bill" with scenarios {
-  with_examples(() => {
-    expect run_changed("[5]", "[6]") == failure(1, "claim 6 refers to itself")
-    expect run_changed("[5]", "[7]") == failure(1, "claim 6 refers to claim 7, which comes later")
-    expect run_changed("[5]", "[8]") == failure(1, "claim 6 refers to claim 8, which is missing")
-    expect run_changed(`"number": 7`, `"number": 6`)
-      == failure(1, "claim 6 is listed twice or out of order")
-  })
+  expect run_on(example_office, lamp.replace("[5]", "[6]"))
+    == failure(1, "claim 6 refers to itself")
+  expect run_on(example_office, lamp.replace("[5]", "[7]"))
+    == failure(1, "claim 6 refers to claim 7, which comes later")
+  expect run_on(example_office, lamp.replace("[5]", "[8]"))
+    == failure(1, "claim 6 refers to claim 8, which is missing")
+  expect run_on(example_office, lamp.replace(`"number": 7`, `"number": 6`))
+    == failure(1, "claim 6 is listed twice or out of order")
 }
 
 test "--savings prints nothing when there's no quote" with scenarios {
-  with_examples(() => {
-    write_file("lamp", lamp.replace("[5]", "[6]"))
-    expect run_command("--savings office lamp") == failure(1, "claim 6 refers to itself")
+  expect run_on(example_office, refused_lamp, flags: "--savings")
+    == failure(1, "claim 6 refers to itself")
+  with_files([("office", example_office)], () => {
     expect run_command("--savings office x") == failure(2, `"x": no such file or folder`)
   })
 }
 
 test "a value that's out of range exits with 2, and says where it is" with scenarios {
-  with_examples(() => {
-    expect run_changed(`["small", "micro"]`, "[]")
-      == failure(2, `lamp: "applicants": needs at least one applicant`)
-    expect run_changed(`"drawings": 7`, `"drawings": -7`)
-      == failure(2, `lamp: "pages.drawings": must be at least 0, and not too large`)
-    expect run_changed(`"number": 1`, `"number": 0`)
-      == failure(2, `lamp: "claims[0].number": must be at least 1`)
-    expect run_changed(": 60", ": 101")
-      == failure(2, `office: "discounts.small": must be at most 100`)
-    expect run_changed(": 300", ": -1") == failure(2, `office: "filing": must be at least 0`)
-    expect run_changed(`"percent": 10`, `"percent": -10`)
-      == failure(2, `office: "late.percent": must be at least 0`)
-    expect run_changed(": 80", ": 100.01")
-      == failure(2, `office: "discounts.micro": must be at most 100`)
-    expect run_changed(": 300", ": 1.005")
-      == failure(2, `office: "filing": must have at most 2 digits after the point`)
-    expect run_changed(`"per": 50`, `"per": 0`)
-      == failure(2, `office: "size[0].per": must be at least 1`)
-    expect run_changed(`"price": 100}`, `"price": 100}, {"above": 5, "price": 1}`)
-      == failure(2, `office: "excess_claims": each tier must begin above the one before it`)
-  })
+  expect run_on(example_office, lamp.replace(`["small", "micro"]`, "[]"))
+    == failure(2, `application: "applicants": needs at least one applicant`)
+  expect run_on(example_office, lamp.replace(`"drawings": 7`, `"drawings": -7`))
+    == failure(2, `application: "pages.drawings": must be at least 0, and not too large`)
+  expect run_on(example_office, lamp.replace(`"number": 1`, `"number": 0`))
+    == failure(2, `application: "claims[0].number": must be at least 1`)
+  expect run_on(example_office.replace(": 60", ": 101"), lamp)
+    == failure(2, `office: "discounts.small": must be at most 100`)
+  expect run_on(example_office.replace(": 300", ": -1"), lamp)
+    == failure(2, `office: "filing": must be at least 0`)
+  expect run_on(example_office.replace(`"percent": 10`, `"percent": -10`), lamp)
+    == failure(2, `office: "late.percent": must be at least 0`)
+  expect run_on(example_office.replace(": 80", ": 100.01"), lamp)
+    == failure(2, `office: "discounts.micro": must be at most 100`)
+  expect run_on(example_office.replace(": 300", ": 1.005"), lamp)
+    == failure(2, `office: "filing": must have at most 2 digits after the point`)
+  expect run_on(example_office.replace(`"per": 50`, `"per": 0`), lamp)
+    == failure(2, `office: "size[0].per": must be at least 1`)
+  expect run_on(
+    example_office.replace(`"price": 100}`, `"price": 100}, {"above": 5, "price": 1}`),
+    lamp,
+  ) == failure(2, `office: "excess_claims": each tier must begin above the one before it`)
 }
 
 test "a misspelled field isn't skipped" with scenarios {
-  with_examples(() => {
-    result = run_changed("is_late", "is_lat")
-    expect result.exit_code == 2 and result.stdout == ""
-    expect result.stderr.contains("Did you mean is_late?")
-  })
+  result = run_on(example_office, lamp.replace("is_late", "is_lat"))
+  expect result.exit_code == 2 and result.stdout == ""
+  expect result.stderr.contains("Did you mean is_late?")
 }
 
 test "an unknown field is an error at any depth, in either file" with scenarios {
-  with_examples(() => {
-    name = each("excess_claims", "per", "flat", "micro\":", "refers_to", "drawings")
-    result = run_changed("\"{name}", "\"x{name}")
-    expect result.exit_code == 2 and result.stdout == ""
-    expect result.stderr.contains("isn't allowed here")
-  })
-}
-
-// Runs the command on these files, and returns the last word of each line, such as its amount.
-fn figures(office_json: Str, application_json: Str) -> Text {
-  write_file("office", office_json)
-  write_file("application", application_json)
-  result = run_command("office application")
-  expect result.exit_code == 0 and result.stderr == ""
-  result.stdout.lines().filter_map(line => line.words().last()).join(" ")
+  name = each("excess_claims", "per", "flat", "micro\":", "refers_to", "drawings")
+  (known, unknown) = ("\"{name}", "\"x{name}")
+  result = run_on(example_office.replace(known, unknown), lamp.replace(known, unknown))
+  expect result.exit_code == 2 and result.stdout == ""
+  expect result.stderr.contains("isn't allowed here")
 }
 
 test "one large applicant in the file costs the discount, wherever they're listed" with scenarios {
-  with_examples(() => {
-    var statuses = List.filled(6, `"micro"`)
-    statuses[each(0..6)] = `"large"`
-    expect figures(office, lamp.replace(`"small", "micro"`, statuses.join(", ")))
-      == "7 3 1 9 101 300.00 400.00 500.00 800.00 400.00 390.00 0.00 2,790.00"
-  })
+  var statuses = List.filled(6, `"micro"`)
+  statuses[each(0..6)] = `"large"`
+  expect figures(run_on(example_office, lamp.replace(`"small", "micro"`, statuses.join(", "))))
+    == "7 3 1 9 101 300.00 400.00 500.00 800.00 400.00 390.00 0.00 2,790.00"
 }
 
 test "an office charges no fee and gives no discount that it leaves out" with scenarios {
-  with_examples(() => {
-    (optional, is_late) =
-      each(("", "false"), (`, "late": {}`, "true"), (`, "late": {}, "discounts": {}`, "true"))
+  (optional, is_late) =
+    each(("", "false"), (`, "late": {}`, "true"), (`, "late": {}, "discounts": {}`, "true"))
 
-    expect figures(
+  expect figures(
+    run_on(
       `{"method": "each_once", "filing": 12.34` + optional + "}",
       lamp.replace("small", "micro").replace("true", is_late),
-    ) == "7 3 1 7 101 12.34 0.00 0.00 0.00 0.00 0.00 0.00 12.34"
-  })
+    )
+  ) == "7 3 1 7 101 12.34 0.00 0.00 0.00 0.00 0.00 0.00 12.34"
 }
 
 test "an application is on time unless it says otherwise, and has no pages that it leaves out"
     with scenarios {
-  with_examples(() => {
-    expect figures(office, `{"claims": [], "pages": {}, "applicants": ["large"]}`)
-      == "0 0 0 0 0 300.00 0.00 0.00 0.00 0.00 0.00 0.00 300.00"
-  })
+  expect figures(run_on(example_office, `{"claims": [], "pages": {}, "applicants": ["large"]}`))
+    == "0 0 0 0 0 300.00 0.00 0.00 0.00 0.00 0.00 0.00 300.00"
 }
 
 test "a field that decides the bill has no default" with scenarios {
-  with_examples(() => {
-    (file, path, field) = each(
-      ("office", "method", `"method": "direct_references",`),
-      ("office", "filing", `"filing": 300,`),
-      ("office", "size[0].above", `"above": 100,`),
-      ("office", "size[0].price", `"price": 400,`),
-      ("lamp", "claims[1].number", `"number": 2,`),
-      ("lamp", "applicants", `"applicants": ["small", "micro"],`),
-      ("lamp", "pages", `"pages": {"description": 90, "claims": 3, "abstract": 1, "drawings": 7},`),
-    )
+  (file, path, field) = each(
+    ("office", "method", `"method": "direct_references",`),
+    ("office", "filing", `"filing": 300,`),
+    ("office", "size[0].above", `"above": 100,`),
+    ("office", "size[0].price", `"price": 400,`),
+    ("application", "claims[1].number", `"number": 2,`),
+    ("application", "applicants", `"applicants": ["small", "micro"],`),
+    (
+      "application",
+      "pages",
+      `"pages": {"description": 90, "claims": 3, "abstract": 1, "drawings": 7},`,
+    ),
+  )
 
-    expect run_changed(field, "") == failure(2, "{file}: \"{path}\": is needed")
-  })
+  expect run_on(example_office.replace(field, ""), lamp.replace(field, ""))
+    == failure(2, "{file}: \"{path}\": is needed")
 }
 
 test "an application has to list its claims, even if there are none" with scenarios {
-  with_examples(() => {
-    write_file("lamp", `{"pages": {}, "applicants": ["large"]}`)
-    expect run_command("office lamp") == failure(2, `lamp: "claims": is needed`)
-  })
+  expect run_on(example_office, `{"pages": {}, "applicants": ["large"]}`)
+    == failure(2, `application: "claims": is needed`)
 }
 
 test "a missing file or argument exits with 2" with scenarios {
-  with_examples(() => {
+  with_files([("office", example_office)], () => {
     expect run_command("office x") == failure(2, `"x": no such file or folder`)
     expect run_command("office").exit_code == 2
   })
 }
 
 test "a reader that goes away ends the command with 141" with scenarios {
-  with_examples(() => {
-    process = start_command("office lamp")
+  with_files([("office", example_office), ("application", lamp)], () => {
+    process = start_command("office application")
     process.close_output()
     expect process.wait_for_exit(1m) == 141
   })
-}
-
-fn amend_lamp(amendment: Str) -> CommandResult {
-  write_file("amendment", amendment)
-  run_command("--amend amendment office lamp")
 }
 
 const lamp_struck = """
@@ -235,9 +231,7 @@ const lamp_struck = """
   """
 
 test "--amend strikes a cancelled claim from the others' alternatives" with scenarios {
-  with_examples(() => {
-    expect amend_lamp(`{"cancel": [2]}`) == CommandResult { stdout: lamp_struck }
-  })
+  expect run_on(example_office, lamp, `{"cancel": [2]}`) == CommandResult { stdout: lamp_struck }
 }
 
 const lamp_extended = """
@@ -273,9 +267,7 @@ const lamp_extended = """
   """
 
 test "--amend replaces and adds claims, and changes the pages" with scenarios {
-  with_examples(() => {
-    expect amend_lamp(lamp_amendment) == CommandResult { stdout: lamp_extended }
-  })
+  expect run_on(example_office, lamp, lamp_amendment) == CommandResult { stdout: lamp_extended }
 }
 
 const lamp_paid = """
@@ -310,11 +302,11 @@ const lamp_paid = """
   """
 
 test "--amend says what's due once the bill is paid, even if the total falls" with scenarios {
-  with_examples(() => {
-    expect amend_lamp(
-      `{"cancel": [2, 4, 6], "claims": [{"number": 8}], "pages": {"description": 140}, "is_paid": true}`
-    ) == CommandResult { stdout: lamp_paid }
-  })
+  expect run_on(
+    example_office,
+    lamp,
+    `{"cancel": [2, 4, 6], "claims": [{"number": 8}], "pages": {"description": 140}, "is_paid": true}`,
+  ) == CommandResult { stdout: lamp_paid }
 }
 
 const paths_office = """
@@ -328,13 +320,6 @@ const with_gaps = """
     \{"number": 7, "refers_to": [1, 4, 6]}, \{"number": 9, "refers_to": [7]}],
    "pages": \{"description": 20}, "applicants": ["large"]}
   """
-
-fn amend_with_gaps(amendment: Str, flags: Str = "") -> CommandResult {
-  write_file("office", paths_office)
-  write_file("application", with_gaps)
-  write_file("amendment", amendment)
-  run_command("{flags} --amend amendment office application")
-}
 
 const gaps_renumbered = """
   Claims                          4
@@ -373,10 +358,8 @@ const gaps_renumbered = """
   """
 
 test "--savings is for the amended application, in final numbers" with scenarios {
-  with_examples(() => {
-    expect amend_with_gaps(`{"cancel": [2, 2], "renumber": true}`, "--savings")
-      == CommandResult { stdout: gaps_renumbered }
-  })
+  expect run_on(paths_office, with_gaps, `{"cancel": [2, 2], "renumber": true}`, flags: "--savings")
+    == CommandResult { stdout: gaps_renumbered }
 }
 
 const gaps_unchanged = """
@@ -410,72 +393,66 @@ const gaps_unchanged = """
   """
 
 test "every field of an amendment is optional" with scenarios {
-  with_examples(() => {
-    expect amend_with_gaps("\{}") == CommandResult { stdout: gaps_unchanged }
-  })
+  expect run_on(paths_office, with_gaps, "\{}") == CommandResult { stdout: gaps_unchanged }
 }
 
 test "a refused amendment exits with 1, and names the claim at fault" with scenarios {
-  with_examples(() => {
-    (amendment, message) = each(
-      (
-        `{"cancel": [2], "claims": [{"number": 7, "refers_to": [1, 3]}], "renumber": true}`,
-        "claim 7 refers to claim 3, which is missing",
-      ),
-      (
-        `{"claims": [{"number": 5, "refers_to": [1]}]}`,
-        "claim 5 is new, so its number must be above all of the application's",
-      ),
-      (`{"cancel": [8]}`, "claim 8 is cancelled, but isn't in the application"),
-      (`{"cancel": [0]}`, "claim 0 is cancelled, but isn't in the application"),
-      (
-        `{"cancel": [9], "claims": [{"number": 9, "refers_to": []}]}`,
-        "claim 9 is both cancelled and replaced",
-      ),
-      (
-        `{"claims": [{"number": 4, "refers_to": []}, {"number": 2, "refers_to": []}]}`,
-        "claim 2 is listed twice or out of order",
-      ),
-    )
+  (amendment, message) = each(
+    (
+      `{"cancel": [2], "claims": [{"number": 7, "refers_to": [1, 3]}], "renumber": true}`,
+      "claim 7 refers to claim 3, which is missing",
+    ),
+    (
+      `{"claims": [{"number": 5, "refers_to": [1]}]}`,
+      "claim 5 is new, so its number must be above all of the application's",
+    ),
+    (`{"cancel": [8]}`, "claim 8 is cancelled, but isn't in the application"),
+    (`{"cancel": [0]}`, "claim 0 is cancelled, but isn't in the application"),
+    (
+      `{"cancel": [9], "claims": [{"number": 9, "refers_to": []}]}`,
+      "claim 9 is both cancelled and replaced",
+    ),
+    (
+      `{"claims": [{"number": 4, "refers_to": []}, {"number": 2, "refers_to": []}]}`,
+      "claim 2 is listed twice or out of order",
+    ),
+  )
 
-    expect amend_with_gaps(amendment, each("", "--savings")) == failure(1, "amendment: {message}")
-  })
+  expect run_on(paths_office, with_gaps, amendment, flags: each("", "--savings"))
+    == failure(1, "amendment: {message}")
 }
 
 test "a refused application is named, and can't be amended even to mend it" with scenarios {
-  with_examples(() => {
-    write_file("lamp", lamp.replace("[5]", "[6]"))
-    amendment =
-      each(`{"cancel": [6]}`, `{"claims": [{"number": 6, "refers_to": [5]}]}`, `{"cancel": [8]}`)
+  amendment =
+    each(`{"cancel": [6]}`, `{"claims": [{"number": 6, "refers_to": [5]}]}`, `{"cancel": [8]}`)
 
-    expect amend_lamp(amendment) == failure(1, "lamp: claim 6 refers to itself")
-  })
+  expect run_on(example_office, refused_lamp, amendment)
+    == failure(1, "application: claim 6 refers to itself")
 }
 
 test "an amendment that can't be read exits with 2, even if the application is refused"
     with scenarios {
-  with_examples(() => {
-    write_file("lamp", lamp.replace("[5]", each("[5]", "[6]")))
-    expect run_command("--amend x office lamp") == failure(2, `"x": no such file or folder`)
+  application = each(lamp, refused_lamp)
+  expect run_on(example_office, application, flags: "--amend x")
+    == failure(2, `"x": no such file or folder`)
 
-    result = amend_lamp(
-      each(
-        "",
-        "[]",
-        `{"cancel": 2}`,
-        `{"cancel": null}`,
-        `{"cancelled": [2]}`,
-        `{"is_late": false}`,
-        `{"claims": [{"number": 0}]}`,
-        `{"claims": [{"number": 8, "refers": [1]}]}`,
-        `{"pages": {"drawing": 1}}`,
-        `{"pages": {"drawings": -1}}`,
-        `{"pages": {"drawings": null}}`,
-      )
-    )
-    expect result.exit_code == 2 and result.stdout == ""
-    expect result.stderr.starts_with("claim-fees: amendment: ")
-  })
+  amendment = each(
+    "",
+    "[]",
+    `{"cancel": 2}`,
+    `{"cancel": null}`,
+    `{"cancelled": [2]}`,
+    `{"is_late": false}`,
+    `{"claims": [{"number": 0}]}`,
+    `{"claims": [{"number": 8, "refers": [1]}]}`,
+    `{"pages": {"drawing": 1}}`,
+    `{"pages": {"drawings": -1}}`,
+    `{"pages": {"drawings": null}}`,
+  )
+
+  result = run_on(example_office, application, amendment)
+  expect result.exit_code == 2 and result.stdout == ""
+  expect result.stderr.starts_with("claim-fees: amendment: ")
 }
 
 const paged_office = """
@@ -483,20 +460,16 @@ const paged_office = """
    "size": [\{"above": 35, "price": 17}]}
   """
 
-// Writes an application whose claims each build on the one before. Apart from the claims' pages,
-// which `claim_pages` gives, it has 34.
-fn write_chain(size: Int, claim_pages: Str) {
+// An application whose claims each build on the one before. Apart from the claims' pages, which
+// `claim_pages` gives, it has 34.
+fn chain(size: Int, claim_pages: Str) -> Text {
   var claims = `{"number": 1}`
   for number in 2..=size {
     claims += ", \{\"number\": {number}, \"refers_to\": [{number - 1}]}"
   }
 
   pages = `{"description": 30, "abstract": 1, "drawings": 3, ` + claim_pages + "}"
-  write_file("office", paged_office)
-  write_file(
-    "application",
-    `{"claims": [` + claims + `], "pages": ` + pages + `, "applicants": ["large"]}`,
-  )
+  `{"claims": [` + claims + `], "pages": ` + pages + `, "applicants": ["large"]}`
 }
 
 const chain_estimated = """
@@ -518,10 +491,8 @@ const chain_estimated = """
   """
 
 test "claims_per_page gets the bill that writing the count in would" with scenarios {
-  with_examples(() => {
-    write_chain(7, each(`"claims_per_page": 3`, `"claims": 3`))
-    expect run_command("office application") == CommandResult { stdout: chain_estimated }
-  })
+  expect run_on(paged_office, chain(7, each(`"claims_per_page": 3`, `"claims": 3`)))
+    == CommandResult { stdout: chain_estimated }
 }
 
 const draft_with_gaps = """
@@ -532,19 +503,17 @@ const draft_with_gaps = """
   """
 
 test "each claim counts once for its pages, and a gap takes no room" with scenarios {
-  with_examples(() => {
-    expect figures(office.replace("direct_references", "every_path"), draft_with_gaps)
-      == "6 2 2 13 100 300.00 800.00 0.00 800.00 0.00 340.00 1,344.00 896.00"
-  })
+  expect figures(run_on(example_office.replace("direct_references", "every_path"), draft_with_gaps))
+    == "6 2 2 13 100 300.00 800.00 0.00 800.00 0.00 340.00 1,344.00 896.00"
 }
 
 test "no claims take no pages" with scenarios {
-  with_examples(() => {
-    expect figures(
+  expect figures(
+    run_on(
       paged_office,
       `{"claims": [], "pages": {"description": 35, "claims_per_page": 1}, "applicants": ["large"]}`,
-    ) == "0 0 0 0 35 135.00 0.00 0.00 0.00 0.00 0.00 0.00 135.00"
-  })
+    )
+  ) == "0 0 0 0 35 135.00 0.00 0.00 0.00 0.00 0.00 0.00 135.00"
 }
 
 const chain_savings = """
@@ -560,11 +529,8 @@ const chain_savings = """
   """
 
 test "--savings includes the pages that go with the claims" with scenarios {
-  with_examples(() => {
-    write_chain(7, `"claims_per_page": 3`)
-    expect run_command("--savings office application")
-      == CommandResult { stdout: "{chain_estimated}\n{chain_savings}" }
-  })
+  expect run_on(paged_office, chain(7, `"claims_per_page": 3`), flags: "--savings")
+    == CommandResult { stdout: "{chain_estimated}\n{chain_savings}" }
 }
 
 // Fields that no `pages` may have, each with its message.
@@ -580,18 +546,9 @@ const bad_claim_pages: List<(Text, Text)> = [
 ]
 
 test "a bad claims_per_page exits with 2, and so does giving claims too" with scenarios {
-  with_examples(() => {
-    for (fields, message) in bad_claim_pages {
-      write_chain(2, fields)
-      expect run_command("office application") == failure(2, "application: {message}")
-    }
-  })
-}
-
-fn amend_chain(size: Int, claim_pages: Str, amendment: Str) -> CommandResult {
-  write_chain(size, claim_pages)
-  write_file("amendment", amendment)
-  run_command("--amend amendment office application")
+  for (fields, message) in bad_claim_pages {
+    expect run_on(paged_office, chain(2, fields)) == failure(2, "application: {message}")
+  }
 }
 
 const chain_typeset = """
@@ -625,10 +582,11 @@ const chain_typeset = """
   """
 
 test "--amend replaces claims_per_page when the typeset count arrives" with scenarios {
-  with_examples(() => {
-    expect amend_chain(7, `"claims_per_page": 3`, `{"pages": {"claims": 5}, "is_paid": true}`)
-      == CommandResult { stdout: chain_typeset }
-  })
+  expect run_on(
+    paged_office,
+    chain(7, `"claims_per_page": 3`),
+    `{"pages": {"claims": 5}, "is_paid": true}`,
+  ) == CommandResult { stdout: chain_typeset }
 }
 
 const chain_reestimated = """
@@ -662,19 +620,15 @@ const chain_reestimated = """
   """
 
 test "--amend replaces the claims' pages with claims_per_page" with scenarios {
-  with_examples(() => {
-    expect amend_chain(7, `"claims": 6`, `{"pages": {"claims_per_page": 4}}`)
-      == CommandResult { stdout: chain_reestimated }
-  })
+  expect run_on(paged_office, chain(7, `"claims": 6`), `{"pages": {"claims_per_page": 4}}`)
+    == CommandResult { stdout: chain_reestimated }
 }
 
 test "an amendment's claims_per_page is checked as an application's is" with scenarios {
-  with_examples(() => {
-    for (fields, message) in bad_claim_pages {
-      expect amend_chain(2, `"claims": 1`, `{"pages": {` + fields + "}}")
-        == failure(2, "amendment: {message}")
-    }
-  })
+  for (fields, message) in bad_claim_pages {
+    expect run_on(paged_office, chain(2, `"claims": 1`), `{"pages": {` + fields + "}}")
+      == failure(2, "amendment: {message}")
+  }
 }
 
 fn needs_refers_to(number: Int) -> CommandResult {
@@ -686,38 +640,37 @@ fn needs_refers_to(number: Int) -> CommandResult {
 }
 
 test "a claim that replaces one with references has to give refers_to" with scenarios {
-  with_examples(() => {
-    expect amend_lamp(`{"claims": [{"number": 3}]}`) == needs_refers_to(3)
+  expect run_on(example_office, lamp, `{"claims": [{"number": 3}]}`) == needs_refers_to(3)
 
-    // That's so even if all that it referred to is cancelled.
-    expect amend_lamp(
-      `{"cancel": [5], "claims": [{"number": 3, "refers_to": [2, 1]}, {"number": 6}, {"number": 8},`
-        + `{"number": 10, "refers_to": [6, 7, 8]}], "pages": {"drawings": 57}}`
-    ) == needs_refers_to(6)
-  })
+  // That's so even if all that it referred to is cancelled.
+  expect run_on(
+    example_office,
+    lamp,
+    `{"cancel": [5], "claims": [{"number": 3, "refers_to": [2, 1]}, {"number": 6}, {"number": 8},`
+      + `{"number": 10, "refers_to": [6, 7, 8]}], "pages": {"drawings": 57}}`,
+  ) == needs_refers_to(6)
 }
 
 test "refers_to may be empty, or left out of a claim that's new or was independent" with scenarios {
-  with_examples(() => {
-    expect amend_lamp(
-      `{"cancel": [5], "claims": [{"number": 3, "refers_to": [2, 1]}, {"number": 6, "refers_to": []},`
-        + `{"number": 7}, {"number": 8}, {"number": 10, "refers_to": [6, 7, 8]}],`
-        + `"pages": {"drawings": 57}}`
-    ) == CommandResult { stdout: lamp_extended }
-  })
+  expect run_on(
+    example_office,
+    lamp,
+    `{"cancel": [5], "claims": [{"number": 3, "refers_to": [2, 1]}, {"number": 6, "refers_to": []},`
+      + `{"number": 7}, {"number": 8}, {"number": 10, "refers_to": [6, 7, 8]}],`
+      + `"pages": {"drawings": 57}}`,
+  ) == CommandResult { stdout: lamp_extended }
 }
 
 // With so few numbers, claims are often replaced, repeated or out of order.
 type FewNumbers = Int where 1 <= it <= 3
 data DrawnClaim is Json { number: FewNumbers, refers_to: List<FewNumbers>? }
 
-fn amend_drawn(
-  filed: List<DrawnClaim>,
-  given: List<DrawnClaim>,
-  cancel: List<FewNumbers>,
-) -> CommandResult {
-  write_file("lamp", `{"pages": {}, "applicants": ["large"], "claims": ` + json.encode(filed) + "}")
-  amend_lamp(json.object().put("cancel", cancel).put("claims", given).finish())
+fn drawn_application(claims: List<DrawnClaim>) -> Text {
+  `{"pages": {}, "applicants": ["large"], "claims": ` + json.encode(claims) + "}"
+}
+
+fn drawn_amendment(claims: List<DrawnClaim>, cancel: List<FewNumbers>) -> Text {
+  json.object().put("cancel", cancel).put("claims", claims).finish()
 }
 
 test "leaving out refers_to is malformed just where it would lose references" (
@@ -725,32 +678,35 @@ test "leaving out refers_to is malformed just where it would lose references" (
   given: List<DrawnClaim>,
   cancel: List<FewNumbers>,
 ) with scenarios {
-  with_examples(() => {
-    dependent = filed.filter(each => each.refers_to is some([_, ..])).map(each => each.number)
-    spelled_out = given.map(each => DrawnClaim { ..each, refers_to: each.refers_to else [] })
-    meant = amend_drawn(filed, spelled_out, cancel)
-    expect meant.exit_code != 2
+  dependent = filed.filter(each => each.refers_to is some([_, ..])).map(each => each.number)
+  spelled_out = given.map(each => DrawnClaim { ..each, refers_to: each.refers_to else [] })
+  application = drawn_application(filed)
+  meant = run_on(example_office, application, drawn_amendment(spelled_out, cancel))
+  expect meant.exit_code != 2
 
-    expect amend_drawn(filed, given, cancel)
-      == match given.first_where(each => each.refers_to is none and dependent.has(each.number)) {
-        some(first) => needs_refers_to(first.number)
-        none => meant
-      }
-  })
+  expect run_on(example_office, application, drawn_amendment(given, cancel))
+    == match given.first_where(each => each.refers_to is none and dependent.has(each.number)) {
+      some(first) => needs_refers_to(first.number)
+      none => meant
+    }
 }
 
 test "--amend can be given only once, however it's written" with scenarios {
-  with_examples(() => {
-    write_file("first", `{"cancel": [7]}`)
-    write_file("second", `{"cancel": [6]}`)
-    write_file("lamp", lamp.replace("[5]", each("[5]", "[6]")))
-    arguments = each(
-      "--amend first --amend second office lamp",
-      "--amend first --amend first office lamp",
-      "--amend=first office --savings lamp --amend=second",
-      "--amend missing --amend first --amend=second office lamp",
-    )
+  files: List<(Str, [u8])> = [
+    ("office", example_office),
+    ("application", each(lamp, refused_lamp)),
+    ("first", `{"cancel": [7]}`),
+    ("second", `{"cancel": [6]}`),
+  ]
 
+  arguments = each(
+    "--amend first --amend second office application",
+    "--amend first --amend first office application",
+    "--amend=first office --savings application --amend=second",
+    "--amend missing --amend first --amend=second office application",
+  )
+
+  with_files(files, () => {
     expect run_command(arguments) == failure(2, "--amend was given twice (see --help)")
   })
 }
@@ -759,63 +715,54 @@ const example_late_fee = `"late": {"flat": 150, "percent": 10},`
 
 test "a late application needs an office that gives late, whatever else is asked or refused"
     with scenarios {
-  with_examples(() => {
-    write_file("office", office.replace(example_late_fee, ""))
-    write_file("lamp", lamp.replace("[5]", each("[5]", "[6]")))
-    write_file("amendment", each(`{"is_paid": true}`, `{"cancel": [8]}`))
-    flags = each("", "--savings", "--amend amendment")
-    expect run_command("{flags} office lamp")
-      == failure(2, `office: "late": is needed, since the application is late`)
-  })
+  office = example_office.replace(example_late_fee, "")
+  (amendment, flags): (Str?, Str) =
+    each((none, ""), (none, "--savings"), (`{"is_paid": true}`, ""), (`{"cancel": [8]}`, ""))
+
+  expect run_on(office, each(lamp, refused_lamp), amendment, flags)
+    == failure(2, `office: "late": is needed, since the application is late`)
 }
 
 test "an office that charges no late fee says so with an empty late, or zeros" with scenarios {
-  with_examples(() => {
-    free = each(`"late": {},`, `"late": {"flat": 0, "percent": 0},`, `"l\u0061te": {},`)
-    expect figures(office.replace(example_late_fee, free).replace(": 300", ": 300.50"), lamp)
-      == "7 3 1 9 101 300.50 400.00 500.00 800.00 400.00 0.00 1,440.30 960.20"
-  })
+  free = each(`"late": {},`, `"late": {"flat": 0, "percent": 0},`, `"l\u0061te": {},`)
+  expect figures(
+    run_on(example_office.replace(example_late_fee, free).replace(": 300", ": 300.50"), lamp)
+  ) == "7 3 1 9 101 300.50 400.00 500.00 800.00 400.00 0.00 1,440.30 960.20"
 }
 
 test "a filing that's on time needs no late" with scenarios {
-  with_examples(() => {
-    on_time = lamp.replace(",\n  \"is_late\": true", each("", `, "is_late": false`))
-    expect figures(office.replace(example_late_fee, ""), on_time)
-      == "7 3 1 9 101 300.00 400.00 500.00 800.00 400.00 0.00 1,440.00 960.00"
-  })
+  on_time = lamp.replace(",\n  \"is_late\": true", each("", `, "is_late": false`))
+  expect figures(run_on(example_office.replace(example_late_fee, ""), on_time))
+    == "7 3 1 9 101 300.00 400.00 500.00 800.00 400.00 0.00 1,440.00 960.00"
 }
 
 const in_quotes = "must be a number without quotes"
 const too_many_decimals = "must have at most 2 digits after the point"
 
 test "a price or a percentage with a third digit after its point is malformed" with scenarios {
-  with_examples(() => {
-    expect run_changed(": 300", each(": 1.500", ": 0.000", ": 1.500e3"))
-      == failure(2, `office: "filing": ` + too_many_decimals)
-    expect run_changed(": 60", ": 60.000")
-      == failure(2, `office: "discounts.small": ` + too_many_decimals)
-  })
+  expect run_on(example_office.replace(": 300", each(": 1.500", ": 0.000", ": 1.500e3")), lamp)
+    == failure(2, `office: "filing": ` + too_many_decimals)
+  expect run_on(example_office.replace(": 60", ": 60.000"), lamp)
+    == failure(2, `office: "discounts.small": ` + too_many_decimals)
 }
 
 test "a number in quotes is malformed, however large" with scenarios {
-  with_examples(() => {
-    expect run_changed(": 300", each(`: "1.500"`, `: "300"`, `: "\u0033"`))
-      == failure(2, `office: "filing": ` + in_quotes)
-    expect run_changed(`"claims": 3`, `"claims_per_page": "9007199254740993"`)
-      == failure(2, `lamp: "pages.claims_per_page": ` + in_quotes)
-
-    write_file("lamp", lamp)
-    expect amend_lamp("\u{feff} " + `{"cancel": [2, "-9007199254740993"]}`)
-      == failure(2, `amendment: "cancel[1]": ` + in_quotes)
-  })
+  expect run_on(example_office.replace(": 300", each(`: "1.500"`, `: "300"`, `: "\u0033"`)), lamp)
+    == failure(2, `office: "filing": ` + in_quotes)
+  expect run_on(
+    example_office,
+    lamp.replace(`"claims": 3`, `"claims_per_page": "9007199254740993"`),
+  ) == failure(2, `application: "pages.claims_per_page": ` + in_quotes)
+  expect run_on(example_office, lamp, "\u{feff} " + `{"cancel": [2, "-9007199254740993"]}`)
+    == failure(2, `amendment: "cancel[1]": ` + in_quotes)
 }
 
 test "up to two decimals are good, and so are large numbers and escaped words" with scenarios {
-  with_examples(() => {
-    price = each("1.5", "1.50", "15e-1", "0.15e1", "1.50e000")
-    expect figures(
-      office.replace("300", price).replace(`"direct`, `"\u0064irect`),
+  price = each("1.5", "1.50", "15e-1", "0.15e1", "1.50e000")
+  expect figures(
+    run_on(
+      example_office.replace("300", price).replace(`"direct`, `"\u0064irect`),
       lamp.replace(`"claims": 3`, `"\u0063laims_per_page": 9007199254740993`),
-    ) == "7 3 1 9 99 1.50 400.00 500.00 800.00 0.00 320.15 1,212.99 808.66"
-  })
+    )
+  ) == "7 3 1 9 99 1.50 400.00 500.00 800.00 0.00 320.15 1,212.99 808.66"
 }
