@@ -37,6 +37,46 @@ test "--amend strikes a cancelled claim from the others' alternatives" with scen
   expect run_on(example_office, lamp, `{"cancel": [2]}`) == CommandResult { stdout: lamp_struck }
 }
 
+const raised_by_striking = """
+  Claims                            6
+  Independent claims                4
+  Claims with alternatives          1
+  Chargeable claims                12
+  Pages                            10
+
+  Filing fee                   300.00
+  Excess claims                700.00
+  Excess independent claims      0.00
+  Alternatives fee               0.00
+  Size fee                       0.00
+  Late fee                       0.00
+  Less discount (0%)             0.00
+  Total                      1,000.00
+
+  Claim  Becomes  Change     Refers to
+      1        1  kept       -
+      2        2  kept       -
+      3        3  kept       -
+      4        4  kept       -
+      5        -  cancelled  -
+      6        6  kept       1-4
+      7        7  reworded   6
+
+  Total before  900.00
+  Costs more    100.00
+
+  """
+
+test "--amend costs more when the alternative that's left counts as more" with scenarios {
+  office = `{"method": "direct_references", "filing": 300,`
+    + ` "excess_claims": [{"above": 5, "price": 100}]}`
+  application = `{"claims": [{"number": 1}, {"number": 2}, {"number": 3}, {"number": 4},`
+    + ` {"number": 5}, {"number": 6, "refers_to": [1, 2, 3, 4]},`
+    + ` {"number": 7, "refers_to": [5, 6]}], "pages": {"description": 10}, "applicants": ["large"]}`
+  expect run_on(office, application, `{"cancel": [5]}`)
+    == CommandResult { stdout: raised_by_striking }
+}
+
 const lamp_extended = """
   Claims                            8
   Independent claims                4

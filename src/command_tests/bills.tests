@@ -66,3 +66,96 @@ test "an application is on time unless it says otherwise, and has no pages that 
   expect figures(run_on(example_office, `{"claims": [], "pages": {}, "applicants": ["large"]}`))
     == "0 0 0 0 0 300.00 0.00 0.00 0.00 0.00 0.00 0.00 300.00"
 }
+
+const tiered_bill = """
+  Claims                            5
+  Independent claims                1
+  Claims with alternatives          1
+  Chargeable claims                 9
+  Pages                           120
+
+  Filing fee                 1,500.00
+  Excess claims              1,300.00
+  Excess independent claims      0.00
+  Alternatives fee               0.00
+  Size fee                     800.00
+  Late fee                       0.00
+  Less discount (80%)        2,880.00
+  Total                        720.00
+
+  Claim  Counts as   Saves  By dropping
+      1          1  260.00  1-5
+      2          1  260.00  2, 4-5
+      3          1  260.00  3-5
+      4          3  240.00  4-5
+      5          3  150.00  5
+
+  """
+
+test "each tier has its own price, and its blocks begin again" with scenarios {
+  office = `{"method": "direct_references", "filing": 1.5e3,`
+    + ` "excess_claims": [{"above": 2, "price": 100}, {"above": 5, "price": 250}],`
+    + ` "size": [{"above": 100, "price": 400, "per": 50}, {"above": 110, "price": 400, "per": 50}],`
+    + ` "discounts": {"small": 60, "micro": 80}}`
+  application = `{"claims": [{"number": 1}, {"number": 2, "refers_to": [1]},`
+    + ` {"number": 3, "refers_to": [1, 1]}, {"number": 4, "refers_to": [1, 2, 3]},`
+    + ` {"number": 5, "refers_to": [4]}],`
+    + ` "pages": {"description": 120}, "applicants": ["micro", "micro"]}`
+  expect run_on(office, application, flags: "--savings") == CommandResult { stdout: tiered_bill }
+}
+
+const rounded_bill = """
+  Claims                          1
+  Independent claims              1
+  Claims with alternatives        0
+  Chargeable claims               1
+  Pages                           0
+
+  Filing fee                 100.05
+  Excess claims                0.00
+  Excess independent claims    0.00
+  Alternatives fee             0.00
+  Size fee                     0.00
+  Late fee                    10.01
+  Less discount (25%)         27.52
+  Total                       82.54
+
+  """
+
+test "half a cent goes up, and a micro applicant qualifies as small" with scenarios {
+  expect run_on(
+    `{"method": "each_once", "filing": 100.05, "late": {"percent": 10}, "discounts": {"small": 25}}`,
+    `{"claims": [{"number": 1}], "pages": {}, "applicants": ["micro"], "is_late": true}`,
+  ) == CommandResult { stdout: rounded_bill }
+}
+
+const huge_bill = """
+  Claims                                                100
+  Independent claims                                      1
+  Claims with alternatives                               98
+  Chargeable claims             927,372,692,193,078,999,175
+  Pages                                                   0
+
+  Filing fee                                           0.01
+  Excess claims              927,372,692,193,078,999,175.00
+  Excess independent claims                            0.00
+  Alternatives fee                                     0.00
+  Size fee                                             0.00
+  Late fee                                             0.00
+  Less discount (0%)                                   0.00
+  Total                      927,372,692,193,078,999,175.01
+
+  """
+
+test "counts and amounts are exact when they outgrow an Int" with scenarios {
+  office = `{"method": "every_path", "filing": 0.01, "excess_claims": [{"above": 0, "price": 1}],`
+    + ` "discounts": {"small": 50, "micro": 75}}`
+  var claims = `{"number": 1}, {"number": 2, "refers_to": [1]}`
+  for number in 3..=100 {
+    claims += ", \{\"number\": {number}, \"refers_to\": [{number - 2}, {number - 1}]}"
+  }
+
+  application =
+    `{"claims": [` + claims + `], "pages": {}, "applicants": ["micro", "large", "small"]}`
+  expect run_on(office, application) == CommandResult { stdout: huge_bill }
+}

@@ -64,6 +64,39 @@ test "--savings includes the pages that go with the claims" with scenarios {
     == CommandResult { stdout: "{chain_estimated}\n{chain_savings}" }
 }
 
+const two_families = """
+  Claims                          5
+  Independent claims              2
+  Claims with alternatives        0
+  Chargeable claims               5
+  Pages                          37
+
+  Filing fee                 135.00
+  Excess claims                0.00
+  Excess independent claims    0.00
+  Alternatives fee             0.00
+  Size fee                    34.00
+  Late fee                     0.00
+  Less discount (0%)           0.00
+  Total                      169.00
+
+  Claim  Counts as  Saves  By dropping
+      1          1  34.00  1-3
+      2          1  17.00  2-3
+      3          1  17.00  3
+      4          1  17.00  4-5
+      5          1  17.00  5
+
+  """
+
+test "a saving includes just the pages that the claims left no longer need" with scenarios {
+  office = `{"method": "each_once", "filing": 135, "size": [{"above": 35, "price": 17}]}`
+  application = `{"claims": [{"number": 1}, {"number": 2, "refers_to": [1]},`
+    + ` {"number": 3, "refers_to": [2]}, {"number": 4}, {"number": 5, "refers_to": [4]}],`
+    + ` "pages": {"description": 34, "claims_per_page": 2}, "applicants": ["large"]}`
+  expect run_on(office, application, flags: "--savings") == CommandResult { stdout: two_families }
+}
+
 const chain_typeset = """
   Claims                          7
   Independent claims              1

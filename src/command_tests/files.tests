@@ -35,3 +35,10 @@ pub fn chain(size: Int, claim_pages: Str) -> Text {
   pages = `{"description": 30, "abstract": 1, "drawings": 3, ` + claim_pages + "}"
   `{"claims": [` + claims + `], "pages": ` + pages + `, "applicants": ["large"]}`
 }
+
+pub const flat_office: Str = `{"method": "each_once", "filing": 300}`
+
+pub const two_claims = """
+  \{"claims": [\{"number": 1}, \{"number": 2, "refers_to": [1]}],
+   "pages": \{}, "applicants": ["large"]}
+  """

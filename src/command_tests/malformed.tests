@@ -2,7 +2,7 @@
 import json { Json }
 import server/scenarios { CommandResult }
 import ../main { failure, figures, run_on }
-import ./files { chain, example_office, lamp, paged_office, refused_lamp }
+import ./files { chain, example_office, flat_office, lamp, paged_office, refused_lamp, two_claims }
 
 // Fields that are unknown, missing or out of range
 
@@ -199,6 +199,11 @@ test "a claim that replaces one with references has to give refers_to" with scen
     `{"cancel": [5], "claims": [{"number": 3, "refers_to": [2, 1]}, {"number": 6}, {"number": 8},`
       + `{"number": 10, "refers_to": [6, 7, 8]}], "pages": {"drawings": 57}}`,
   ) == needs_refers_to(6)
+}
+
+test "a claim needs refers_to even if it's cancelled too" with scenarios {
+  expect run_on(flat_office, two_claims, `{"cancel": [2], "claims": [{"number": 2}]}`)
+    == needs_refers_to(2)
 }
 
 // With so few numbers, claims are often replaced, repeated or out of order.

@@ -1,7 +1,9 @@
 // Claims and amendments that are refused, which exit with 1.
 import server/scenarios
 import ../main { failure, run_on }
-import ./files { example_office, lamp, paths_office, refused_lamp, with_gaps }
+import ./files {
+  example_office, flat_office, lamp, paths_office, refused_lamp, two_claims, with_gaps,
+}
 
 test "refused claims exit with 1, and get no bill" with scenarios {
   expect run_on(example_office, lamp.replace("[5]", "[6]"))
@@ -12,6 +14,12 @@ test "refused claims exit with 1, and get no bill" with scenarios {
     == failure(1, "claim 6 refers to claim 8, which is missing")
   expect run_on(example_office, lamp.replace(`"number": 7`, `"number": 6`))
     == failure(1, "claim 6 is listed twice or out of order")
+}
+
+test "a number that's out of order is reported before a bad reference" with scenarios {
+  application = `{"claims": [{"number": 1, "refers_to": [1]}, {"number": 5}, {"number": 4}],`
+    + ` "pages": {}, "applicants": ["large"]}`
+  expect run_on(flat_office, application) == failure(1, "claim 4 is listed twice or out of order")
 }
 
 test "a refused amendment exits with 1, and names the claim at fault" with scenarios {
@@ -38,6 +46,12 @@ test "a refused amendment exits with 1, and names the claim at fault" with scena
 
   expect run_on(paths_office, with_gaps, amendment, flags: each("", "--savings"))
     == failure(1, "amendment: {message}")
+}
+
+test "a claim can't be cancelled and also given just as it was" with scenarios {
+  amendment = `{"cancel": [2], "claims": [{"number": 2, "refers_to": [1]}]}`
+  expect run_on(flat_office, two_claims, amendment)
+    == failure(1, "amendment: claim 2 is both cancelled and replaced")
 }
 
 test "a refused application is named, and can't be amended even to mend it" with scenarios {
