@@ -2,7 +2,7 @@
 // writing the count in would get. Nothing here is part of the built program.
 
 import ./amended_filing { same_figures, same_parents }
-import ./fees { Application, Office, Pages, quote }
+import ../fees { Application, Office, Pages, quote }
 
 // Quotes for a draft, and then again with its claims' pages written in as `by_hand`.
 pub fn is_same_as_written(office: Office, draft: Application, by_hand: Size) -> Bool {

@@ -1,6 +1,6 @@
-import ./amendments { PageChanges }
-import ./fees { Office, quote }
-import ./samples { lamp, on_any_earlier, sample_office }
+import ../amendments { PageChanges }
+import ../fees { Office, quote }
+import ../samples { lamp, on_any_earlier, sample_office }
 
 // The proofs are about calls that return, so this runs some, on more claims than the model draws.
 test "an amendment's promises are kept when the counts outgrow an Int" {

@@ -1,5 +1,5 @@
-import ./fees { quote }
-import ./samples { lamp, numbered, sample_office }
+import ../fees { quote }
+import ../samples { lamp, numbered, sample_office }
 
 // The proof is about calls that return, so this runs some, on far more claims than the model draws.
 test "each saving is kept when the counts outgrow an Int" {

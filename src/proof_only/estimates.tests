@@ -1,4 +1,4 @@
-import ./samples { draft_lamp, numbered, on_any_earlier, sample_office }
+import ../samples { draft_lamp, numbered, on_any_earlier, sample_office }
 
 // The proof is about calls that return, so this runs some, on more claims than the model draws.
 test "an estimate gets the bill of a written count when the counts outgrow an Int" {

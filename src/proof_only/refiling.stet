@@ -2,10 +2,10 @@
 // counts that they had, and never quotes for them afresh. This shows that doing so would change
 // nothing. Nothing here is part of the built program.
 
-import ./claims { Claim, ClaimNumber, ClaimSet, are_parents, is_sound }
-import ./counting { Counted, Tally, counts_as, value_at }
-import ./fees { Application, Bill, Office, Quote }
-import ./savings { Saving, saving }
+import ../claims { Claim, ClaimNumber, ClaimSet, are_parents, is_sound }
+import ../counting { Counted, Tally, counts_as, value_at }
+import ../fees { Application, Bill, Office, Quote }
+import ../savings { Saving, saving }
 
 // Drops a claim and its dependents, and asks for a new quote, as an applicant would.
 pub fn is_saving_kept(quote: Quote, number: Int) -> Bool {

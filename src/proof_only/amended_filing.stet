@@ -3,12 +3,12 @@
 // Both follow from one fact: a bill depends on how the claims refer to one another, and not on
 // their numbers or on how the references are written. Nothing here is part of the built program.
 
-import ./amendments { Amendment, Difference, amend }
-import ./claims { Claim, ClaimNumber, ClaimSet, are_parents, is_sound }
-import ./counting { Counted, value_at }
-import ./fees { Application, Quote }
+import ../amendments { Amendment, Difference, amend }
+import ../claims { Claim, ClaimNumber, ClaimSet, are_parents, is_sound }
+import ../counting { Counted, value_at }
+import ../fees { Application, Quote }
 import ./refiling { same_bill }
-import ./revisions { claims_left, is_renumbered, listed }
+import ../revisions { claims_left, is_renumbered, listed }
 
 // Files the claims as the table lists them, with the amended pages, as an attorney would.
 pub fn is_total_kept(original: Quote, amendment: Amendment) -> Bool {
