@@ -211,7 +211,7 @@ by a lack of memory or a closed pipe.
   begins a block, and otherwise nothing.
 - With `claims_per_page`, the claims get the fewest pages that hold them all at that many to a page.
   The total of pages and each line of the bill are just what writing that count in would give
-  (src/estimates.stet).
+  (src/proof_only/estimates.stet).
 - The applicants get the best discount that all of them qualify for, and no other.
 - The total is the fees less the discount, which is never more than the fees. The late percentage and
   the discount are each rounded to the nearest cent.
@@ -222,7 +222,7 @@ by a lack of memory or a closed pipe.
 - A saving lists just the claim and its dependents, each once and in order. A dependent is any claim
   that refers to a dropped one, even if it has other alternatives.
 - If you drop all of those and change nothing else, the application is still accepted. Its total falls
-  by just the saving, and never rises, with or without `claims_per_page` (src/refiling.stet).
+  by just the saving, and never rises, with or without `claims_per_page` (src/proof_only/refiling.stet).
 
 **Amendments**
 
@@ -233,7 +233,7 @@ by a lack of memory or a closed pipe.
 - Every claim, old or new, is listed once, in order, and is rightly marked as `cancelled`, `fallen`,
   `new`, `reworded` or `kept`.
 - If you file the claims that are listed as staying, with the amended pages and the same applicants
-  and lateness, they're accepted, and get just the amended bill (src/amended_filing.stet).
+  and lateness, they're accepted, and get just the amended bill (src/proof_only/amended_filing.stet).
 - An amendment changes just the kinds of page that it names, and its `claims` or `claims_per_page`
   replaces whichever the application had.
 - Renumbering gives 1, 2, 3 and so on, and each reference is still to the same claim. It never changes

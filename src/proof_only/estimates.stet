@@ -1,8 +1,8 @@
 // Proves that `claims_per_page` only saves the attorney some arithmetic: the bill is the one that
-// writing the count in would get. Nothing here is part of the built program.
+// writing the count in would get.
 
-import ./amended_filing { same_figures, same_parents }
 import ../fees { Application, Office, Pages, quote }
+import ./bill_facts { links_decide_parents, parents_decide_figures }
 
 // Quotes for a draft, and then again with its claims' pages written in as `by_hand`.
 pub fn is_same_as_written(office: Office, draft: Application, by_hand: Size) -> Bool {
@@ -26,8 +26,10 @@ pub fn is_same_as_written(office: Office, draft: Application, by_hand: Size) -> 
 
   written = quote(office, typeset) catch _ { return false }
 
-  proof same_parents(estimated.counted.claims, draft.claims, written.counted.claims, typeset.claims)
-  proof same_figures(estimated, written)
+  proof links_decide_parents(
+    estimated.counted.claims, draft.claims, written.counted.claims, typeset.claims,
+  )
+  proof parents_decide_figures(estimated, written)
   draft.pages.total(estimated.tally.claims) == typeset.pages.total(written.tally.claims)
     and estimated.tally == written.tally
     and estimated.bill == written.bill

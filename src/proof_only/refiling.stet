@@ -1,11 +1,12 @@
 // Proves that a saving is a promise that's kept. `saving` prices the claims that are left at the
 // counts that they had, and never quotes for them afresh. This shows that doing so would change
-// nothing. Nothing here is part of the built program.
+// nothing.
 
 import ../claims { Claim, ClaimNumber, ClaimSet, are_parents, is_sound }
 import ../counting { Counted, Tally, counts_as, value_at }
-import ../fees { Application, Bill, Office, Quote }
+import ../fees { Application, Quote }
 import ../savings { Saving, saving }
+import ./bill_facts { tally_decides_bill }
 
 // Drops a claim and its dependents, and asks for a new quote, as an applicant would.
 pub fn is_saving_kept(quote: Quote, number: Int) -> Bool {
@@ -26,12 +27,14 @@ pub fn is_saving_kept(quote: Quote, number: Int) -> Bool {
   fresh = fees.quote(quote.office, Application { ..quote.application, claims: rest })
 
   // Positions have shifted, but each claim has the same parents, and so the same count.
-  proof same_parents(
+  proof kept_claims_keep_parents(
     quote.counted.claims, claims, is_kept, fresh.counted.claims, fresh.application.claims,
   )
-  proof same_counts(quote.counted, fresh.counted, origins, origins.size)
-  proof same_tally(quote.counted, found.tally, is_kept, fresh.counted, fresh.tally)
-  proof same_bill(
+  proof kept_claims_keep_counts(quote.counted, fresh.counted, origins, origins.size)
+  proof kept_claims_have_promised_tally(
+    quote.counted, found.tally, is_kept, fresh.counted, fresh.tally,
+  )
+  proof tally_decides_bill(
     quote.office, quote.application, fresh.application, found.tally, found.bill, fresh.bill,
   )
   before_saving = fresh.bill.total.plus(found.amount)
@@ -97,7 +100,7 @@ proof fn rest_is_sound(set: ClaimSet, claims: [Claim], is_kept: [Bool], rest: [C
 }
 
 // Whether each claim of `part` has the parents that it had in `whole`, at their new positions.
-spec fn has_same_parents(part: ClaimSet, whole: ClaimSet, origins: [Int]) -> Bool {
+spec fn has_kept_parents(part: ClaimSet, whole: ClaimSet, origins: [Int]) -> Bool {
   origins.size == part.parents.size and every at in 0..origins.size {
     0 <= origins[at] < whole.parents.size
       and are_moved(part.parents[at], whole.parents[origins[at]], origins)
@@ -110,7 +113,7 @@ spec fn are_moved(now: [Size], before: [Size], origins: [Int]) -> Bool {
     and every i in 0..now.size { now[i] < origins.size and origins[now[i]] == before[i] }
 }
 
-proof fn same_parents(
+proof fn kept_claims_keep_parents(
   whole: ClaimSet,
   claims: [Claim],
   is_kept: [Bool],
@@ -119,13 +122,13 @@ proof fn same_parents(
 ) {
   require whole.has_claims(claims), part.has_claims(rest), is_kept.size == claims.size
   require is_picked(rest, claims, kept_positions(is_kept))
-  claim has_same_parents(part, whole, kept_positions(is_kept))
+  claim has_kept_parents(part, whole, kept_positions(is_kept))
 
   origins = kept_positions(is_kept)
   prove every at in 0..rest.size {
     are_moved(part.parents[at], whole.parents[origins[at]], origins)
   } by {
-    same_parents_of(
+    one_claim_keeps_parents(
       rest[at],
       part.parents[at],
       part.numbers,
@@ -137,7 +140,7 @@ proof fn same_parents(
 }
 
 // Both lists of parents are in order and name the same claims, so they match item by item.
-proof fn same_parents_of(
+proof fn one_claim_keeps_parents(
   written: Claim,
   now: [Size],
   left: [ClaimNumber],
@@ -170,19 +173,25 @@ proof fn same_parents_of(
 }
 
 // The first `size` claims that are left count as they did, by induction on `size`.
-proof fn same_counts(whole: Counted, part: Counted, origins: [Int], size: Int) {
-  require part.method == whole.method, has_same_parents(part.claims, whole.claims, origins)
+proof fn kept_claims_keep_counts(whole: Counted, part: Counted, origins: [Int], size: Int) {
+  require part.method == whole.method, has_kept_parents(part.claims, whole.claims, origins)
   require 0 <= size <= origins.size
   claim every at in 0..size {
     value_at(part.counts, at) == value_at(whole.counts, origins[at])
   }
 
-  if size > 0 { same_counts(whole, part, origins, size - 1) }
+  if size > 0 { kept_claims_keep_counts(whole, part, origins, size - 1) }
 }
 
-proof fn same_tally(whole: Counted, promised: Tally, is_kept: [Bool], part: Counted, fresh: Tally) {
+proof fn kept_claims_have_promised_tally(
+  whole: Counted,
+  promised: Tally,
+  is_kept: [Bool],
+  part: Counted,
+  fresh: Tally,
+) {
   require whole.has_tally(promised, is_kept), part.has_whole_tally(fresh)
-  require has_same_parents(part.claims, whole.claims, kept_positions(is_kept))
+  require has_kept_parents(part.claims, whole.claims, kept_positions(is_kept))
   require every at in 0..part.counts.size {
     value_at(part.counts, at) == value_at(whole.counts, kept_positions(is_kept)[at])
   }
@@ -239,28 +248,4 @@ proof fn count_of_kept(is_kept: [Bool], part: [Bool], whole: [Bool]) {
     last = whole.size - 1
     count_of_kept(is_kept[..last], part[..kept_positions(is_kept[..last]).size], whole[..last])
   }
-}
-
-internal proof fn same_bill(
-  office: Office,
-  before: Application,
-  after: Application,
-  tally: Tally,
-  promised: Bill,
-  fresh: Bill,
-) {
-  require after.pages.with_claims(tally.claims) == before.pages.with_claims(tally.claims),
-    after.applicants == before.applicants,
-    after.is_late == before.is_late
-  require office.is_bill(promised, before, tally), office.is_bill(fresh, after, tally)
-  claim fresh == promised
-
-  fresh.filing.cents.equals_by_value(promised.filing.cents)
-  fresh.excess_claims.cents.equals_by_value(promised.excess_claims.cents)
-  fresh.excess_independent.cents.equals_by_value(promised.excess_independent.cents)
-  fresh.alternatives.cents.equals_by_value(promised.alternatives.cents)
-  fresh.size.cents.equals_by_value(promised.size.cents)
-  fresh.late.cents.equals_by_value(promised.late.cents)
-  fresh.discount.cents.equals_by_value(promised.discount.cents)
-  fresh.total.cents.equals_by_value(promised.total.cents)
 }

@@ -1,4 +1,4 @@
-import ../fees { quote }
+import ../fees { Office, quote }
 import ../samples { lamp, numbered, sample_office }
 
 // The proof is about calls that return, so this runs some, on far more claims than the model draws.
