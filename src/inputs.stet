@@ -13,6 +13,20 @@ fn decode<T: Json + Owned>(source: [u8]) -> T fails json.Error {
   value
 }
 
+// A field that a file may leave out, but not when it's used with this application.
+pub type Omission = late_fee | references_of(ClaimNumber)
+
+pub Omission is Shown {
+  fn text(self) -> Text {
+    match self {
+      :late_fee => `"late": is needed, since the application is late`
+      :references_of(number) =>
+        "claim {number} needs refers_to, since it replaces a claim with references. "
+          + "Write [] to make it independent"
+    }
+  }
+}
+
 pub data OfficeFile { office: Office, gives_late: Bool }
 
 // An Office has a fee of nothing for a `late` that's left out, and this tells the two apart.
@@ -21,6 +35,13 @@ data GivenLateFee is Json { late: LateFee? }
 pub fn parse_office(source: [u8]) -> OfficeFile fails json.Error {
   office = decode<Office>(source)
   OfficeFile { office, gives_late: json.decode<GivenLateFee>(source).late is not none }
+}
+
+// Fails if the application would be spared a late fee without the file saying so.
+pub fn OfficeFile.check_against(self, application: Application) fails Omission {
+  claim succeeds == (@gives_late or not application.is_late)
+
+  if application.is_late and not @gives_late { fail Omission.late_fee }
 }
 
 pub fn parse_application(source: [u8]) -> Application fails json.Error {
@@ -48,19 +69,19 @@ pub spec fn has_references(claims: [Claim], number: Int) -> Bool {
   any each in claims { each.number == number and each.refers_to.size > 0 }
 }
 
-// Returns the first claim that would lose its references without the file saying so.
-pub fn AmendmentFile.first_silent_loss(self, application: Application) -> ClaimNumber? {
+// Fails with the first claim that would lose its references without the file saying so.
+pub fn AmendmentFile.check_against(self, application: Application) fails Omission {
   spec claims = application.claims
-  claim (result is none) == every number in @bare_claims { not has_references(claims, number) }
-  claim if result is some(first) {
-    any at in 0..@bare_claims.size {
+  claim succeeds == every number in @bare_claims { not has_references(claims, number) }
+  claim if fails omission {
+    omission is :references_of(first) and any at in 0..@bare_claims.size {
       @bare_claims[at] == first
         and has_references(claims, first)
         and every number in @bare_claims[..at] { not has_references(claims, number) }
     }
   }
 
-  if @bare_claims.is_empty() { return none }
+  if @bare_claims.is_empty() { return }
   var dependent = Set<Int>()
   for done, each in application.claims {
     invariant every number: Int {
@@ -70,5 +91,6 @@ pub fn AmendmentFile.first_silent_loss(self, application: Application) -> ClaimN
     if not each.refers_to.is_empty() { dependent.add(each.number) }
   }
 
-  @bare_claims.first_where(number => dependent.has(number))
+  first = @bare_claims.first_where(number => dependent.has(number)) else return
+  fail Omission.references_of(first)
 }

@@ -27,29 +27,17 @@ Options is cli.Cli {
   office as "OFFICE", application as "APPLICATION", amend as "--amend FILE"
 }
 
-// The ways that a run can fail. Each one holds the message for the user.
+// The ways that a run can fail, each with its reason. The name of the file that's at fault, if
+// there is one, is put before the reason when it's reported.
 type Failure =
-  | refused(at_fault: cli.File?, Text)  // The file's name, if any, goes before the message.
-  | bad_input(Text)
+  | refused(at_fault: cli.File?, Text)
+  | bad_input(at_fault: cli.File?, Text)
   | write_failed(Text)
 
-fn in_file(file: cli.File, message: Str) -> Text { "{file.path()}: {message}" }
-
-fn malformed(file: cli.File, reason: Str) -> Failure { :bad_input(in_file(file, reason)) }
-
 fn read_file<T: Owned>(file: cli.File, parse: fn([u8]) -> T fails json.Error) -> T {
-  source = io.read(file.path()) catch e { fail Failure.bad_input("{e}") }
-  parse(source) catch e { fail malformed(file, "{e}") }
-}
-
-fn read_amendment(file: cli.File, application: Application) -> Amendment {
-  written = read_file(file, inputs.parse_amendment)
-  number = written.first_silent_loss(application) else return written.amendment
-  fail malformed(
-    file,
-    "claim {number} needs refers_to, since it replaces a claim with references. "
-      + "Write [] to make it independent",
-  )
+  // An io.Error names the file itself.
+  source = io.read(file.path()) catch e { fail Failure.bad_input(none, "{e}") }
+  parse(source) catch e { fail Failure.bad_input(file, "{e}") }
 }
 
 fn run(options: Options) {
@@ -120,11 +108,13 @@ fn run(options: Options) {
 
   office_file = read_file(options.office, inputs.parse_office)
   application = read_file(options.application, inputs.parse_application)
-  if application.is_late and not office_file.gives_late {
-    fail malformed(options.office, `"late": is needed, since the application is late`)
-  }
+  office_file.check_against(application) catch e { fail Failure.bad_input(options.office, "{e}") }
+  amendment = options.amend.map(file => {
+    amendment_file = read_file(file, inputs.parse_amendment)
+    amendment_file.check_against(application) catch e { fail Failure.bad_input(file, "{e}") }
+    amendment_file.amendment
+  })
 
-  amendment = options.amend.map(file => read_amendment(file, application))
   var quote = fees.quote(office_file.office, application) catch refusal {
     at_fault: cli.File? = if options.amend is none { none } else { options.application }
     fail Failure.refused(at_fault, "{refusal}")
@@ -144,7 +134,8 @@ fn run(options: Options) {
   }
 }
 
-fn report_error(exit_code: u8, message: Str) -> u8 {
+fn report_error(exit_code: u8, at_fault: cli.File?, reason: Str) -> u8 {
+  message = if at_fault is some(file) { "{file.path()}: {reason}" } else { "{reason}" }
   io.report(exit_code, "claim-fees: {system.unquoted_line(message)}")
 }
 
@@ -153,7 +144,7 @@ fn main() -> u8 {
   claim after cli.read<Options>(_, _, _, _, _) returned _ { run called }
   claim if run returned _ { result == 0 }
   claim if run failed Failure.refused(_, _) { result == 1 }
-  claim if run failed Failure.bad_input(_) { result == 2 }
+  claim if run failed Failure.bad_input(_, _) { result == 2 }
   claim if run failed Failure.write_failed(_) { result == 3 }
 
   // Apart from the help, all that's printed comes from `run`, and so follows a quote.
@@ -163,10 +154,9 @@ fn main() -> u8 {
   options = cli.read<Options>("claim-fees", reject_repeats: true) catch e { return cli.report(e) }
   run(options) catch failure {
     return match failure {
-      :refused(none, message) => report_error(1, message)
-      :refused(some(file), message) => report_error(1, in_file(file, message))
-      :bad_input(message) => report_error(2, message)
-      :write_failed(message) => report_error(3, message)
+      :refused(at_fault, reason) => report_error(1, at_fault, reason)
+      :bad_input(at_fault, reason) => report_error(2, at_fault, reason)
+      :write_failed(reason) => report_error(3, none, reason)
     }
   }
 
