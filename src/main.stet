@@ -9,9 +9,9 @@ import cli
 import io
 import json
 import system
-import ./amendments { Amendment, amend }
+import ./amendments { Amended, Amendment, amend }
 import ./claims { is_sound }
-import ./fees { Application }
+import ./fees { Application, Office, Quote }
 import ./inputs { AmendmentFile, OfficeFile, has_references }
 import ./report
 
@@ -40,71 +40,36 @@ fn read_file<T: Owned>(file: cli.File, parse: fn([u8]) -> T fails json.Error) ->
   parse(source) catch e { fail Failure.bad_input(file, "{e}") }
 }
 
-fn run(options: Options) {
-  // Nothing is printed without a quote, and neither a refusal nor lost output goes unreported.
-  claim before io.with_stdout(_) { fees.quote returned _ }
-  claim before io.with_stdout(_) { options.amend is none or amend returned _ }
-  claim never uses Stdout except [io.with_stdout]
-  claim succeeds == io.with_stdout returned _
-  claim (fails Failure.refused(_, _)) == (fees.quote failed or amend failed)
-  claim (fails Failure.write_failed(_)) == io.with_stdout failed
+// What the files say, once they've been checked against one another.
+data Request { office: Office, application: Application, amendment: Amendment? }
 
-  // The quote is for just what was read from the two files. The only other one is `amend`'s.
-  claim fees.quote.calls.size <= if options.amend is none { 1 } else { 2 }
-  claim before fees.quote(rules, filed) {
-    fees.quote returned _
-      or (read_file<Application>(options.application, _) returned filed
-        and any read_file<OfficeFile>(file, _) returned written {
-          file == options.office and written.office == rules
-        })
-  }
-
-  // It's amended only when that's asked for, and by just what was read from the third file.
-  claim before amend(original, edits) {
-    fees.quote.calls.size == 1
-      and fees.quote returned original
-      and any read_file<AmendmentFile>(file, _) returned written {
-        options.amend == file and written.amendment == edits
+fn read_request(options: Options) -> Request {
+  // The request has just what was read from the files that the options name.
+  claim if succeeds {
+    read_file<Application>(options.application, _) returned result.application
+      and any read_file<OfficeFile>(file, _) returned written {
+        file == options.office and written.office == result.office
       }
   }
 
-  // A late filing is never priced, or even refused, unless the office's file gives its late fee.
-  claim before fees.quote(_, filed) {
-    every read_file<OfficeFile>(_, _) returned written { written.gives_late or not filed.is_late }
-  }
-
-  // No claim loses its references unless the amendment says so. That's settled before any refusal.
-  claim before fees.quote(_, _) {
-    every read_file<Application>(_, _) returned filed {
-      every read_file<AmendmentFile>(_, _) returned written {
-        every number in written.bare_claims { not has_references(filed.claims, number) }
-      }
+  claim if succeeds { (result.amendment is none) == (options.amend is none) }
+  claim if succeeds and result.amendment is some(amendment) {
+    any read_file<AmendmentFile>(file, _) returned written {
+      options.amend == file and written.amendment == amendment
     }
   }
 
-  // With an amendment, a refusal blames the application just if that would be refused by itself.
-  claim if fails Failure.refused(at_fault, _) {
-    any read_file<Application>(_, _) returned filed {
-      if options.amend is none {
-        at_fault is none
-      } else if is_sound(filed.claims) {
-        at_fault == options.amend
-      } else {
-        at_fault == options.application
-      }
-    }
+  // A late filing gets no further unless the office's file gives its late fee.
+  claim if succeeds and result.application.is_late {
+    every read_file<OfficeFile>(_, _) returned written { written.gives_late }
   }
 
-  // The bill and the savings are for the amended application, if there is one.
-  claim before report.bill_report(shown) {
-    if options.amend is none {
-      fees.quote returned shown
-    } else {
-      last amend returned amended and shown == amended.quote
+  // No claim loses its references unless the amendment says so.
+  claim if succeeds {
+    every read_file<AmendmentFile>(_, _) returned written {
+      every number in written.bare_claims { not has_references(result.application.claims, number) }
     }
   }
-
-  claim before report.savings_report(shown) { report.bill_report(shown) called }
 
   office_file = read_file(options.office, inputs.parse_office)
   application = read_file(options.application, inputs.parse_application)
@@ -115,20 +80,102 @@ fn run(options: Options) {
     amendment_file.amendment
   })
 
-  var quote = fees.quote(office_file.office, application) catch refusal {
+  Request { office: office_file.office, application, amendment }
+}
+
+type Priced = as_filed(Quote) | amended(Amended)
+
+// `options` is only for naming the file at fault.
+fn price(request: Request, options: Options) -> Priced {
+  // The first quote is for just what was requested. `amend` makes a second, for the amended claims.
+  claim fees.quote.calls.size <= if request.amendment is none { 1 } else { 2 }
+  claim before fees.quote(office, application) {
+    fees.quote returned _ or (office == request.office and application == request.application)
+  }
+
+  // That first quote is amended only when that's requested, and by just the request's amendment.
+  claim before amend(original, amendment) {
+    fees.quote.calls.size == 1 and fees.quote returned original and request.amendment == amendment
+  }
+
+  // The answer is for the amended application, if there is one.
+  claim if succeeds {
+    match result {
+      :as_filed(quote) => request.amendment is none and fees.quote returned quote
+      :amended(amended) => request.amendment is not none and last amend returned amended
+    }
+  }
+
+  // With an amendment, a refusal blames the application just if that would be refused by itself.
+  claim if fails Failure.refused(at_fault, _) {
+    if options.amend is none {
+      at_fault is none
+    } else if is_sound(request.application.claims) {
+      at_fault == options.amend
+    } else {
+      at_fault == options.application
+    }
+  }
+
+  original = fees.quote(request.office, request.application) catch refusal {
     at_fault: cli.File? = if options.amend is none { none } else { options.application }
     fail Failure.refused(at_fault, "{refusal}")
   }
 
-  var changes = ""
-  if amendment is some(edits) {
-    amended = amend(quote, edits) catch refusal { fail Failure.refused(options.amend, "{refusal}") }
-    changes = "\n" + report.amendment_report(amended)
-    quote = amended.quote
+  amendment = request.amendment else return :as_filed(original)
+  amended = amend(original, amendment) catch e { fail Failure.refused(options.amend, "{e}") }
+  :amended(amended)
+}
+
+fn tables(priced: Priced, with_savings: Bool) -> Text {
+  // The bill and the savings are for the amended application, if there is one.
+  claim before report.bill_report(shown) {
+    match priced {
+      :as_filed(quote) => shown == quote
+      :amended(amended) => shown == amended.quote
+    }
   }
 
-  var output = report.bill_report(quote) + changes
-  if options.savings { output += "\n" + report.savings_report(quote) }
+  claim before report.savings_report(shown) { report.bill_report(shown) called }
+
+  final_quote = match priced {
+    :as_filed(quote) => quote
+    :amended(amended) => amended.quote
+  }
+
+  var output = report.bill_report(final_quote)
+  if priced is :amended(amended) { output += "\n" + report.amendment_report(amended) }
+  if with_savings { output += "\n" + report.savings_report(final_quote) }
+  output
+}
+
+fn run(options: Options) {
+  // Nothing is printed without a quote, and neither a refusal nor lost output goes unreported.
+  claim before io.with_stdout(_) { fees.quote returned _ }
+  claim before io.with_stdout(_) { options.amend is none or amend returned _ }
+  claim never uses Stdout except [io.with_stdout]
+  claim succeeds == io.with_stdout returned _
+  claim (fails Failure.refused(_, _)) == (fees.quote failed or amend failed)
+  claim (fails Failure.write_failed(_)) == io.with_stdout failed
+
+  // Each step gets just what the one before it returned, and no step can be bypassed. So the steps'
+  // own claims hold of the whole run.
+  claim before price(request, names) {
+    price never called and names == options and read_request(options) returned request
+  }
+
+  claim before tables(priced, _) { price returned priced }
+  claim if fails Failure.refused(at_fault, reason) {
+    price failed Failure.refused(at_fault, reason)
+  }
+
+  claim never uses fees.quote except [price]
+  claim never uses amend except [price]
+  claim never uses report.bill_report except [tables]
+  claim never uses report.savings_report except [tables]
+
+  priced = price(read_request(options), options)
+  output = tables(priced, options.savings)
   io.with_stdout(print => print(output)) catch e {
     fail Failure.write_failed("the output is incomplete: {e}")
   }
@@ -150,7 +197,7 @@ fn main() -> u8 {
   // Apart from the help, all that's printed comes from `run`, and so follows a quote.
   claim never uses Stdout except [run, cli.read, cli.report]
 
-  // Otherwise only the last of several amendments would be priced.
+  // Without `reject_repeats`, a second --amend would silently replace the first.
   options = cli.read<Options>("claim-fees", reject_repeats: true) catch e { return cli.report(e) }
   run(options) catch failure {
     return match failure {
