@@ -7,10 +7,8 @@ import ./claims { Claim, Refusal, is_first_fault, is_in_order, is_sound }
 import ./discounts { Rate }
 import ./fees { Application, Bill, ClaimsPerPage, Pages, Quote }
 import ./money { Money, percent_of }
-import ./revisions {
-  Conflict, Outcome, claims_left, do_edits_fit, is_renumbering, is_revision, listed, renumbered,
-  revise,
-}
+import ./renumbering { are_outcomes_renumbered, renumbered }
+import ./revisions { Conflict, Outcome, claims_left, do_edits_fit, is_revision, listed, revise }
 
 pub data Amendment is Json {
   cancel: List<Int> = [],
@@ -113,7 +111,7 @@ pub fn amend(original: Quote, amendment: Amendment) -> Amended fails Refusal | C
     revised = revise(claims, amendment.cancel, amendment.claims)
     is_revision(revised, claims, amendment.cancel, amendment.claims)
       and if amendment.renumber {
-        is_renumbering(result.outcomes, revised)
+        are_outcomes_renumbered(result.outcomes, revised)
       } else {
         result.outcomes == revised
       }

@@ -68,7 +68,7 @@ spec fn is_struck(outcome: Outcome, written: Claim, earlier: [Outcome]) -> Bool 
   match outcome.becomes {
     none => falls and outcome.change is :fallen
     some(now) => not falls
-      and is_stay(outcome.change, written, now)
+      and is_rightly_kept_or_reworded(outcome.change, written, now)
       and (every target in now.refers_to {
         written.refers_to.has(target) and not has_gone(target, earlier)
       })
@@ -78,8 +78,9 @@ spec fn is_struck(outcome: Outcome, written: Claim, earlier: [Outcome]) -> Bool 
   }
 }
 
-// Whether `change` is right for a claim that stays.
-spec fn is_stay(change: Change, before: Claim, after: Claim) -> Bool {
+// Whether a claim that stays has its old number, and is marked as `kept` if it refers to the same
+// set of claims as before, and otherwise as `reworded`.
+spec fn is_rightly_kept_or_reworded(change: Change, before: Claim, after: Claim) -> Bool {
   is_same = (every target in before.refers_to { after.refers_to.has(target) })
     and every target in after.refers_to { before.refers_to.has(target) }
   after.number == before.number and if is_same { change is :kept } else { change is :reworded }
@@ -95,7 +96,9 @@ spec fn is_outcome_of(
 ) -> Bool {
   outcome.number == written.number
     and if has_number(given, written.number) {
-      outcome.becomes is some(now) and given.has(now) and is_stay(outcome.change, written, now)
+      outcome.becomes is some(now)
+        and given.has(now)
+        and is_rightly_kept_or_reworded(outcome.change, written, now)
     } else if cancel.has(written.number) {
       outcome.change is :cancelled and outcome.becomes is none
     } else {
@@ -251,7 +254,7 @@ fn struck(written: Claim, gone: Set<Int>) -> Outcome {
 fn staying(before: Claim, after: Claim) -> Outcome {
   proved require after.number == before.number
   claim result.number == before.number and result.becomes == after
-  claim is_stay(result.change, before, after)
+  claim is_rightly_kept_or_reworded(result.change, before, after)
 
   is_same = Set.of(before.refers_to) == Set.of(after.refers_to)
   Outcome { number: before.number, change: if is_same { :kept } else { :reworded }, becomes: after }
@@ -315,98 +318,4 @@ proof fn listed_in_order(outcomes: [Outcome]) {
   claim every each in listed(outcomes) { each.number <= outcomes[outcomes.size - 1].number }
 
   if outcomes.size > 0 { listed_in_order(outcomes[..outcomes.size - 1]) }
-}
-
-// Whether `after` is `before` with the numbers 1, 2, 3 and so on, and each reference still to the
-// same claim.
-pub spec fn is_renumbered(after: [Claim], before: [Claim]) -> Bool {
-  after.size == before.size and every at in 0..after.size {
-    after[at].number == at + 1
-      and do_references_follow(after[at].refers_to, before[at].refers_to, before)
-  }
-}
-
-spec fn do_references_follow(now: [Int], was: [Int], before: [Claim]) -> Bool {
-  now.size == was.size and every i in 0..now.size {
-    1 <= now[i] <= before.size and before[now[i] - 1].number == was[i]
-  }
-}
-
-// Whether `after` differs from `before` only in that the claims that stay are renumbered.
-pub spec fn is_renumbering(after: [Outcome], before: [Outcome]) -> Bool {
-  after.size == before.size
-    and (every at in 0..after.size {
-      after[at].number == before[at].number
-        and after[at].change == before[at].change
-        and (after[at].becomes is none) == (before[at].becomes is none)
-    })
-    and is_renumbered(listed(after), listed(before))
-}
-
-// Makes the claims that are left 1, 2, 3 and so on. They're checked first, so that a refusal names
-// the numbers that the attorney wrote.
-internal fn renumbered(outcomes: [Outcome]) -> List<Outcome> fails Refusal {
-  claim succeeds == is_sound(listed(outcomes))
-  claim if succeeds {
-    is_renumbering(result, outcomes) and is_sound(listed(result))
-  }
-
-  claim if fails refusal { is_first_fault(refusal, listed(outcomes)) }
-
-  left = ClaimSet(claims_left(outcomes))
-  moved = outcomes.map(outcome => Outcome {
-    ..outcome,
-    becomes: outcome.becomes.map(each => with_final_numbers(each, left)),
-  })
-
-  proof listed_in_step(moved, outcomes, (now, was) => is_moved(now, was, listed(outcomes)))
-  proof renumbered_claims_are_sound(listed(moved), listed(outcomes))
-  moved
-}
-
-proof fn renumbered_claims_are_sound(after: [Claim], before: [Claim]) {
-  require is_sound(before), is_renumbered(after, before)
-  claim is_sound(after)
-
-  prove every at in 0..after.size {
-    every target in after[at].refers_to { 1 <= target <= at and after[target - 1].number == target }
-  }
-}
-
-spec fn is_moved(now: Claim, was: Claim, before: [Claim]) -> Bool {
-  1 <= now.number <= before.size
-    and before[now.number - 1].number == was.number
-    and do_references_follow(now.refers_to, was.refers_to, before)
-}
-
-// What's true of each claim that stays, outcome by outcome, is true of the two lists item by item.
-proof fn listed_in_step(after: [Outcome], before: [Outcome], agree: fn(Claim, Claim) -> Bool) {
-  require after.size == before.size
-  require every at in 0..after.size {
-    match before[at].becomes {
-      some(was) => after[at].becomes is some(now) and agree(now, was)
-      none => after[at].becomes is none
-    }
-  }
-
-  claim listed(after).size == listed(before).size
-  claim every at in 0..listed(after).size { agree(listed(after)[at], listed(before)[at]) }
-
-  if after.size > 0 {
-    listed_in_step(after[..after.size - 1], before[..after.size - 1], agree)
-  }
-}
-
-fn with_final_numbers(written: Claim, left: ClaimSet) -> Claim {
-  Claim {
-    number: final_number(written.number, left),
-    refers_to: written.refers_to.map(target => Int(final_number(target, left))),
-  }
-}
-
-fn final_number(number: Int, left: ClaimSet) -> ClaimNumber {
-  claim result <= left.numbers.size and left.numbers[result - 1] == number
-
-  at = left.position(number) else panic("the claims left refer only to one another")
-  at + 1
 }

@@ -1,7 +1,7 @@
 import ./samples { numbered }
 
 // Writes each outcome as in "3 reworded 3[1]", which ends with the claim as it would be filed.
-fn describe(outcomes: [Outcome]) -> Text {
+pub fn describe(outcomes: [Outcome]) -> Text {
   outcomes
     .map(outcome => match outcome.becomes {
       some(filed) => "{outcome.number} {outcome.change.name} {filed.number}{filed.refers_to}"
@@ -10,7 +10,7 @@ fn describe(outcomes: [Outcome]) -> Text {
     .join("; ")
 }
 
-fn with_gap() -> List<Claim> {
+pub fn with_gap() -> List<Claim> {
   [Claim { number: 2 }, Claim { number: 3, refers_to: [2] }, Claim { number: 5, refers_to: [3] }]
 }
 
@@ -67,14 +67,4 @@ test "the claims that are given have to be in rising order" {
     [],
     [Claim { number: each(3, 5, 7) }, Claim { number: 3 }],
   ) fails Refusal { number: 3, fault: :out_of_order }
-}
-
-test "renumbering closes every gap, and the references follow" {
-  given: List<Claim> = [Claim { number: 5, refers_to: [2] }, Claim { number: 9, refers_to: [5, 2] }]
-  expect describe(renumbered(revise(with_gap(), [3], given)))
-    == "2 kept 1[]; 3 cancelled; 5 reworded 2[1]; 9 new 3[2, 1]"
-}
-
-test "a claim whose references are only renumbered is kept" {
-  expect describe(renumbered(revise(with_gap(), [], []))) == "2 kept 1[]; 3 kept 2[1]; 5 kept 3[2]"
 }

@@ -5,7 +5,8 @@
 import ../amendments { Amendment, Difference, amend }
 import ../claims { Claim, ClaimSet, is_sound }
 import ../fees { Application, Quote }
-import ../revisions { claims_left, is_renumbered, listed }
+import ../renumbering { are_claims_renumbered }
+import ../revisions { claims_left, listed }
 import ./bill_facts { has_same_links, links_decide_parents, parents_decide_figures }
 
 // Files the claims as the table lists them, with the amended pages, as an attorney would.
@@ -107,7 +108,7 @@ spec fn is_alike(a: Claim, b: Claim) -> Bool {
 }
 
 proof fn renumbering_keeps_links(after: [Claim], before: [Claim]) {
-  require is_sound(before), is_renumbered(after, before)
+  require is_sound(before), are_claims_renumbered(after, before)
   claim has_same_links(before, after)
 
   prove every j in 0..before.size {
