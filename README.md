@@ -262,7 +262,7 @@ by a lack of memory or a closed pipe.
 
 - Reading the JSON: its defaults, the fields that it needs, and that an unknown one is an error.
 - That a number in quotes, or with a third digit after its point, is malformed and its field is named.
-  Each number of generated offices, applications and amendments is tried in several bad spellings.
+  Each number of generated offices, applications and amendments is tried in several bad forms.
 - That a second `--amend` is a wrong argument.
 - The tables: that they're all printed in full, which number goes on which line, the counts' digits,
   and the ranges of dropped claims and of references.

@@ -10,6 +10,8 @@ import ./money { Money, percent_of }
 import ./renumbering { are_outcomes_renumbered, renumbered }
 import ./revisions { Conflict, Outcome, claims_left, do_edits_fit, is_revision, listed, revise }
 
+// Changes to an application's claims and pages.
+// Before you give it or its parts a field of free text, see written_numbers.stet.
 pub data Amendment is Json {
   cancel: List<Int> = [],
   claims: List<Claim> = [],  // Each replaces the claim with its number, or else is new.

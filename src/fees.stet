@@ -10,6 +10,7 @@ import ./money { Money, Percent, Price, percent_of }
 import ./scales { Scale, charge, nat, scale_cents }
 
 // An office's counting rules and prices.
+// Before you give it or its parts a field of free text, see written_numbers.stet.
 pub data Office is Json {
   method: Method,
   filing: Price,
@@ -65,6 +66,8 @@ fn Pages.taken_by_claims(self, claim_count: Size) -> Size {
   claim_count.ceil_div(per_page)
 }
 
+// An application as it would be filed.
+// Before you give it or its parts a field of free text, see written_numbers.stet.
 pub data Application is Json {
   claims: List<Claim>,
   pages: Pages,

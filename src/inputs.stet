@@ -4,12 +4,12 @@ import json { Json }
 import ./amendments { Amendment }
 import ./claims { Claim, ClaimNumber }
 import ./fees { Application, LateFee, Office }
-import ./spelling
+import ./written_numbers
 
 // Reading is strict, since a misspelled field would otherwise leave a fee out of the bill.
 fn decode<T: Json + Owned>(source: [u8]) -> T fails json.Error {
   value = json.decode_strict<T>(source)
-  spelling.check_numbers(source)
+  written_numbers.check_numbers(source)
   value
 }
 

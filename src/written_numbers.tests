@@ -1,5 +1,6 @@
 import ./amendments { Amendment }
 import ./fees { Application, Office }
+import ./inputs { parse_amendment, parse_application, parse_office }
 
 // One of a file's numbers, and the text on either side of it.
 data Site { path: Text, before: Text, number: Text, after: Text }
@@ -33,27 +34,29 @@ fn sites_in(file: Str) -> List<Site> {
 
 type Zeros = Int where 1 <= it <= 20
 
-fn bad_spellings(number: Str, zeros: Zeros) -> List<Text> {
+fn bad_forms(number: Str, zeros: Zeros) -> List<Text> {
   padded = number + (if number.has('.') { "" } else { ".00" }) + "0".repeat(zeros)
   escaped = number.bytes.map(byte => `\u` + Int(byte).hex(4)).join("")
   [padded, padded + "e0", json.quote(number), json.quote(padded), "\"{escaped}\""]
 }
 
 // Returns the path that's reported when the number is written this way, or none if it's accepted.
-fn Site.fault_with<T>(self, spelling: Str, parse: fn(Str) -> T fails json.Error) -> Text? {
-  _ = parse(@before + spelling + @after) catch e { return e.path }
+fn Site.fault_with<T>(self, form: Str, parse: fn(Str) -> T fails json.Error) -> Text? {
+  _ = parse(@before + form + @after) catch e { return e.path }
   none
 }
 
 // Expects that the value's file is read, and that it isn't once any one number is badly written.
-fn check_numbers<T: Json>(value: T, zeros: Zeros, parse: fn(Str) -> T fails json.Error) {
+fn expect_slips_are_named<T: json.Json>(
+  value: T,
+  zeros: Zeros,
+  parse: fn(Str) -> T fails json.Error,
+) {
   compact = json.encode(value)
   for file in [compact, "\u{feff}\n" + json.pretty(compact)] {
     expect json.encode(parse(file)) == compact
     for site in sites_in(file) {
-      for spelling in bad_spellings(site.number, zeros) {
-        expect site.fault_with(spelling, parse) == site.path
-      }
+      for form in bad_forms(site.number, zeros) { expect site.fault_with(form, parse) == site.path }
 
       // Another value may be wrong in itself, as by putting tiers out of order. That comes first.
       for large in ["9007199254740993", "-9007199254740993"] {
@@ -69,13 +72,44 @@ type ShortApplication = Application where it.claims.size <= 4
 type ShortAmendment = Amendment where it.claims.size <= 4 and it.cancel.size <= 4
 
 test "any badly written number in an office is named" (office: Office, zeros: Zeros) {
-  check_numbers(office, zeros, file => parse_office(file).office)
+  expect_slips_are_named(office, zeros, file => parse_office(file).office)
 }
 
 test "any badly written number in an application is named" (filed: ShortApplication, zeros: Zeros) {
-  check_numbers<Application>(filed, zeros, file => parse_application(file))
+  expect_slips_are_named<Application>(filed, zeros, file => parse_application(file))
 }
 
 test "any badly written number in an amendment is named" (amendment: ShortAmendment, zeros: Zeros) {
-  check_numbers<Amendment>(amendment, zeros, file => parse_amendment(file).amendment)
+  expect_slips_are_named<Amendment>(amendment, zeros, file => parse_amendment(file).amendment)
+}
+
+// Whether each string in a value, and each field's name, begins with a letter and has no quote.
+fn has_only_words(node: json.Node) -> Bool {
+  match node.value() {
+    :text(text) => is_word(text)
+    :list(items) => items.list().all(item => has_only_words(item))
+    :object(members) =>
+      members.list().all(member => is_word(member.name) and has_only_words(member.value))
+    else => true
+  }
+}
+
+fn is_word(text: Str) -> Bool {
+  text.get(0) is some(first) and first.is_letter() and not text.has('"')
+}
+
+// If this fails for a field that you've added, `check_numbers` would call good files malformed. It
+// has to learn which fields are numbers before the files can have that one.
+test "no file has free text, which check_numbers would take for a number in quotes" (
+  office: Office,
+  application: ShortApplication,
+  amendment: ShortAmendment,
+) {
+  for file in [
+    json.encode(office),
+    json.encode<Application>(application),
+    json.encode<Amendment>(amendment),
+  ] {
+    expect has_only_words(json.parse(file).root())
+  }
 }

@@ -1,5 +1,11 @@
 // Finds a badly written number in a file. The JSON reader goes by a number's value, so it accepts
 // "1.500" and 1.500 as 1.50, though the writer may have meant 1,500.
+//
+// This looks only at the text, and doesn't know which fields are numbers. It relies on the files
+// having no free text: each string is a field's name, a method or a status. Those all begin with a
+// letter and have no quote inside them, so any other string is taken for a number in quotes.
+// A field such as a title would break that, and a test in written_numbers.tests fails if one is
+// added.
 import error
 import json
 import system
@@ -10,8 +16,7 @@ table Slip          | reason: error.Sentence {
 }
 
 // Fails with the path of the first number that's in quotes, or has a third digit after its point.
-// `source` has to have been decoded strictly, so that any other string is a field's name, a method
-// or a status. Those all begin with a letter, and have no quote inside them.
+// `source` has to have been decoded strictly, so that it has no strings but those of known fields.
 pub fn check_numbers(source: [u8]) fails json.Error {
   // A parsed document costs time and memory, and has a size limit, so it's only made for the path.
   slip = first_slip(source) else return
@@ -22,6 +27,8 @@ pub fn check_numbers(source: [u8]) fails json.Error {
   fail fault.with_logged_path(system.unquoted_line(fault.path))
 }
 
+// `source` is a whole file, or one value in it. No string has a quote inside it, so the pieces
+// between the quotes are by turns outside a string and inside one.
 fn first_slip(source: [u8]) -> Slip? {
   var is_quoted = false
   for piece in source.split('"') {
@@ -43,6 +50,7 @@ fn begins_with_letter(string: [u8]) -> Bool {
 
 const digits = ascii_set("0123456789")
 
+// Outside a string, a point can only be a number's.
 fn has_third_decimal(unquoted: [u8]) -> Bool {
   var rest = unquoted
   while rest.cut('.') is (_, some(fraction)) {
@@ -53,6 +61,9 @@ fn has_third_decimal(unquoted: [u8]) -> Bool {
   false
 }
 
+// Returns the first badly written number in `node`, which has to have one. It goes down into the
+// first item or member whose own text has a slip, and so on until there's nothing to go into. That
+// value is the number, and it knows its path, which names the field.
 fn value_at_fault(node: json.Node) -> json.Node {
   for item in node.as_list() else json.no_items {
     if first_slip(item.json()) is not none { return value_at_fault(item) }
